@@ -1,0 +1,83 @@
+// Pairs the peaks of two lists in order, for the greatest agreement.
+//
+// This is the usual dynamic program for aligning two sequences, but it keeps one row and visits
+// only the cells that are within tolerance. So its time is about linear in the number of peaks.
+
+import ./distance { Distance, is_within, reach }
+import ./peak_list { Peak, PeakList }
+
+// Indexes into the `peaks` of a query and of an entry.
+pub data Pair { query: Size, entry: Size }
+
+// The agreement is the sum, over the pairs, of the product of their two weights.
+pub data Pairing { pairs: List<Pair>, agreement: Int }
+
+// A chain is a pairing that's being built. Chains share their earlier pairs, so each is a linked
+// list, from its last pair back, in one list of links.
+data Link { pair: Pair, previous: Size? }
+data Chain { agreement: Int = 0, total_gap: F64 = 0.0, last_link: Size? = none }
+
+// Of the pairings that agree best, returns one whose pairs are closest in total.
+pub fn best_pairing(query: PeakList, entry: PeakList, tolerance: Distance) -> Pairing {
+  // best[n] is the best chain between the query's peaks so far and the entry's first n. The list
+  // stops at the last peak that any has reached, since the chains beyond would all be the same.
+  var best: List<Chain> = [Chain {}]
+  var links = List<Link>(), window = Window { start: 0, end: 0 }
+  for i, peak in query.peaks {
+    if query.weights[i] == 0 { continue }
+    window = find_partners(peak.position, entry.peaks, tolerance, near: window.start)
+    if window.start == window.end { continue }
+    best.grow_to(window.end + 1, best[best.size - 1])
+
+    // Going backward, each chain that's extended is still one without this query peak.
+    for j in reverse window.start..window.end {
+      if entry.weights[j] == 0 { continue }
+      longer = Chain {
+        agreement: best[j].agreement + query.weights[i] * entry.weights[j],
+        total_gap: best[j].total_gap + (peak.position - entry.peaks[j].position).abs(),
+        last_link: links.size,
+      }
+
+      if longer.beats(best[j + 1]) {
+        links.push(Link { pair: Pair { query: i, entry: j }, previous: best[j].last_link })
+        best[j + 1] = longer
+      }
+    }
+
+    for n in window.start + 1..best.size {
+      if best[n - 1].beats(best[n]) { best[n] = best[n - 1] }
+    }
+  }
+
+  chain = best[best.size - 1]
+  Pairing { pairs: chain.pairs(links), agreement: chain.agreement }
+}
+
+fn Chain.beats(self, other: Chain) -> Bool {
+  @agreement > other.agreement or (@agreement == other.agreement and @total_gap < other.total_gap)
+}
+
+fn Chain.pairs(self, links: [Link]) -> List<Pair> {
+  var pairs = List<Pair>(), next = @last_link
+  while next is some(index) {
+    pairs.push(links[index].pair)
+    next = links[index].previous
+  }
+
+  pairs.reverse()
+  pairs
+}
+
+// A run of an entry's peaks.
+data Window { start: Size, end: Size }
+
+// Finds the peaks that are within tolerance of a query's position, by walking from a nearby index.
+fn find_partners(position: F64, peaks: [Peak], tolerance: Distance, near: Size) -> Window {
+  width = reach(tolerance, position)
+  var start = near
+  while start > 0 and position - peaks[start - 1].position <= width { start -= 1 }
+  while start < peaks.size and position - peaks[start].position > width { start += 1 }
+  var end = start
+  while end < peaks.size and is_within(tolerance, position, peaks[end].position) { end += 1 }
+  Window { start, end }
+}

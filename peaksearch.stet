@@ -2,6 +2,9 @@
 
 pub module
 
+import ./src/comparison
+import ./src/distance
+import ./src/pairing
 import ./src/peak_list
 
 // A position and a strength, in any units.
@@ -10,3 +13,19 @@ pub type Peak = peak_list.Peak
 // A query or a library's entry, made by `PeakList.new` or `PeakList.of`.
 pub type PeakList = peak_list.PeakList
 pub type BadPeak = peak_list.BadPeak
+
+// `:absolute(0.5)` is in the positions' own units, and `:relative(0.01)` is 1% of a position.
+pub type Distance = distance.Distance
+
+// The rules for pairing peaks, made by `Matching.new`.
+pub type Matching = comparison.Matching
+pub type BadMatching = comparison.BadMatching
+
+// What `compare` found.
+pub type Comparison = comparison.Comparison
+pub type Pair = pairing.Pair
+
+// Pairs the peaks of two lists in order, for the greatest agreement, and scores that from 0 to 1.
+pub fn compare(query: PeakList, entry: PeakList, matching: Matching) -> Comparison {
+  comparison.compare(query, entry, matching)
+}

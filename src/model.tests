@@ -42,3 +42,25 @@ pub fn all_pairings(query: PeakList, entry: PeakList, tolerance: Distance) -> Li
 
   pairings
 }
+
+// The score of a pairing, from the strengths themselves.
+pub fn plain_score(query: PeakList, entry: PeakList, pairs: [Pair]) -> F64 {
+  dot = pairs.sum(pair => query.peaks[pair.query].strength * entry.peaks[pair.entry].strength)
+  if dot == 0.0 { 0.0 } else { dot / length(query) / length(entry) }
+}
+
+fn length(list: PeakList) -> F64 { list.peaks.sum(peak => peak.strength * peak.strength).sqrt() }
+
+pub fn best_score(query: PeakList, entry: PeakList, tolerance: Distance) -> F64 {
+  scores = all_pairings(query, entry, tolerance).map(pairs => plain_score(query, entry, pairs))
+  scores.max_by(score => score) else panic("the empty pairing is always there")
+}
+
+// How far a short list's score may be from the exact cosine, since weights are rounded to 2^-30.
+pub const rounding = 3e-9
+
+// A factor for strengths, from anywhere in a float's range.
+pub type Exponent = Int where -300 <= it <= 300
+pub data Scale { digits: u16, exponent: Exponent }
+
+pub fn Scale.factor(self) -> F64 { F64.from_decimal(Int(@digits) + 1, @exponent) }

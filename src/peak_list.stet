@@ -25,6 +25,8 @@ pub type PeakList {
   // In order of position, and then of strength.
   pub readonly peaks: List<Peak>,
   internal readonly weights: List<Weight>,
+  // The sum of the weights' squares, which their rounding makes differ a little from list to list.
+  internal readonly squared_length: Int,
 } where weights.size == peaks.size
   claim every peak in @peaks { peak.position.is_finite() and is_strength(peak.strength) }
 
@@ -40,7 +42,9 @@ pub fn PeakList.new(peaks: [Peak]) -> PeakList fails BadPeak {
   }
 
   sorted = peaks.sorted_by(peak => (peak.position, peak.strength))
-  PeakList { weights: weights_of(sorted), peaks: sorted }
+  weights = weights_of(sorted)
+  squared_length = weights.sum(weight => weight * weight)
+  PeakList { peaks: sorted, weights, squared_length }
 }
 
 // The same as `new`, from (position, strength) tuples.

@@ -1,0 +1,46 @@
+import ./model { Scale, Sketch, Width, best_score, drawn, plain_score, rounding }
+
+test "a tolerance that isn't a length is refused" {
+  bad = each(-0.1, F64.nan(), F64.infinity())
+  expect Matching.new(:absolute(bad)) fails :tolerance
+  expect Matching.new(:relative(bad)) fails :tolerance
+}
+
+test "unpaired peaks on either side lower the score" {
+  query = PeakList.of([(10.0, 3.0), (20.0, 4.0)])
+  entry = PeakList.of([(20.1, 12.0), (30.0, 5.0)])
+  found = compare(query, entry, Matching.new(:absolute(0.2)))
+  expect found.pairs == [Pair { query: 1, entry: 0 }]
+  expect found.score.is_near(4.0 / 5.0 * 12.0 / 13.0, rounding)
+}
+
+test "a list with nothing to pair scores 0" {
+  blank = PeakList.of(if each(true, false) { [] } else { [(1.0, 0.0)] })
+  other = PeakList.of([(1.0, each(0.0, 1.0))])
+  matching = Matching.new(:absolute(1.0))
+  expect compare(blank, other, matching).score == 0.0
+  expect compare(other, blank, matching).score == 0.0
+}
+
+test "a list scores exactly 1 against itself" (sketch: Sketch, width: Width) {
+  list = drawn(sketch + [(0, 1)])
+  expect compare(list, list, Matching.new(width.distance())).score == 1.0
+}
+
+test "the score is the best cosine of any pairing" (a: Sketch, b: Sketch, width: Width) {
+  (query, entry) = (drawn(a), drawn(b))
+  found = compare(query, entry, Matching.new(width.distance()))
+  expect found.score.is_near(best_score(query, entry, width.distance()), rounding)
+  expect found.score.is_near(plain_score(query, entry, found.pairs), rounding)
+}
+
+test "scaling a query leaves its score unchanged" (
+  a: Sketch,
+  b: Sketch,
+  width: Width,
+  scale: Scale,
+) {
+  matching = Matching.new(width.distance())
+  scaled = compare(drawn(a, scale.factor()), drawn(b), matching)
+  expect scaled == compare(drawn(a), drawn(b), matching)
+}

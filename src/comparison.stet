@@ -1,21 +1,34 @@
 // Compares one query with one entry, and scores how well they agree.
 
 import ./distance { Distance }
-import ./pairing { Pair, best_pairing }
+import ./pairing { Pair }
 import ./peak_list { PeakList }
+import ./shifting { best_shifted_pairing }
 
 // The rules for pairing peaks.
-pub type Matching { pub readonly tolerance: Distance }
+pub type Matching { pub readonly tolerance: Distance, pub readonly max_shift: Distance }
 
-pub type BadMatching = tolerance
+pub type BadMatching = tolerance | max_shift
 
 pub BadMatching is Shown {
-  fn text(self) -> Text { "the tolerance must be finite, and 0 or more" }
+  fn text(self) -> Text {
+    match self {
+      :tolerance => "the tolerance must be finite, and 0 or more"
+      :max_shift => "max_shift must be finite, 0 or more, and under 1 if it's relative"
+    }
+  }
 }
 
-pub fn Matching.new(tolerance: Distance) -> Matching fails BadMatching {
+// A relative tolerance is a fraction of the query peak's position. An entry's peaks may first be
+// shifted together, by up to `max_shift` in either direction.
+pub fn Matching.new(tolerance: Distance, max_shift: Distance = :absolute(0.0)) -> Matching
+    fails BadMatching {
   if not is_length(tolerance) { fail :tolerance }
-  Matching { tolerance }
+  if not is_length(max_shift) { fail :max_shift }
+
+  // A relative shift of -1 would put every peak at 0, and a lower one would reverse their order.
+  if max_shift is :relative(fraction) and fraction >= 1.0 { fail :max_shift }
+  Matching { tolerance, max_shift }
 }
 
 fn is_length(length: Distance) -> Bool { length.value().is_finite() and length.value() >= 0.0 }
@@ -23,13 +36,19 @@ fn is_length(length: Distance) -> Bool { length.value().is_finite() and length.v
 pub data Comparison {
   // From 0, if no peaks pair, to 1, if they all do and their strengths are in proportion.
   score: F64,
+  // What moves the entry's positions onto the query's. It's of the same kind as `max_shift`.
+  shift: Distance,
   // In order of position.
   pairs: List<Pair>,
 }
 
 pub fn compare(query: PeakList, entry: PeakList, matching: Matching) -> Comparison {
-  found = best_pairing(query, entry, matching.tolerance)
-  Comparison { score: cosine(found.agreement, query, entry), pairs: found.pairs }
+  found = best_shifted_pairing(query, entry, matching.tolerance, matching.max_shift)
+  Comparison {
+    score: cosine(found.agreement, query, entry),
+    shift: found.shift,
+    pairs: found.pairs,
+  }
 }
 
 fn cosine(agreement: Int, query: PeakList, entry: PeakList) -> F64 {

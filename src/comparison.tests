@@ -6,6 +6,12 @@ test "a tolerance that isn't a length is refused" {
   expect Matching.new(:relative(bad)) fails :tolerance
 }
 
+test "a limit on the shift is refused if it isn't a length, or could reorder the peaks" {
+  bad = each(-0.1, F64.nan(), F64.infinity())
+  expect Matching.new(:absolute(1.0), max_shift: :absolute(bad)) fails :max_shift
+  expect Matching.new(:absolute(1.0), max_shift: :relative(each(bad, 1.0))) fails :max_shift
+}
+
 test "unpaired peaks on either side lower the score" {
   query = PeakList.of([(10.0, 3.0), (20.0, 4.0)])
   entry = PeakList.of([(20.1, 12.0), (30.0, 5.0)])
@@ -38,9 +44,10 @@ test "scaling a query leaves its score unchanged" (
   a: Sketch,
   b: Sketch,
   width: Width,
+  limit: Width,
   scale: Scale,
 ) {
-  matching = Matching.new(width.distance())
+  matching = Matching.new(width.distance(), limit.shift_limit())
   scaled = compare(drawn(a, scale.factor()), drawn(b), matching)
   expect scaled == compare(drawn(a), drawn(b), matching)
 }

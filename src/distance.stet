@@ -10,12 +10,36 @@ pub fn Distance.value(self) -> F64 {
   }
 }
 
-// How far a partner may be from a query's peak at this position. It's kept finite, so that a gap
-// which overflows is never within it.
-pub fn reach(tolerance: Distance, query_position: F64) -> F64 {
-  match tolerance {
+// A distance of the same kind.
+internal fn Distance.with_value(self, value: F64) -> Distance {
+  match self {
+    :absolute(_) => :absolute(value)
+    :relative(_) => :relative(value)
+  }
+}
+
+// Shifts a position by this distance, which may be negative.
+pub fn Distance.move(self, position: F64) -> F64 {
+  match self {
+    :absolute(offset) => position + offset
+    :relative(fraction) => position * (1.0 + fraction)
+  }
+}
+
+// How far a position is moved by a distance of this kind whose value is 1.
+internal fn Distance.unit_at(self, position: F64) -> F64 {
+  match self {
+    :absolute(_) => 1.0
+    :relative(_) => position
+  }
+}
+
+// How far a distance extends to each side of a position. It's kept finite, so that a gap which
+// overflows is never within it.
+pub fn reach(length: Distance, position: F64) -> F64 {
+  match length {
     :absolute(width) => width
-    :relative(fraction) => min(fraction * query_position.abs(), F64.max_value())
+    :relative(fraction) => min(fraction * position.abs(), F64.max_value())
   }
 }
 

@@ -19,6 +19,21 @@ pub fn Width.distance(self) -> Distance {
   if @is_relative { :relative(F64(@steps) / 8.0) } else { :absolute(F64(@steps) / 2.0) }
 }
 
+pub fn Width.shift_limit(self) -> Distance {
+  if @is_relative { :relative(F64(@steps) / 16.0) } else { :absolute(F64(@steps) / 2.0) }
+}
+
+pub fn moved(position: F64, shift: Distance) -> F64 {
+  match shift {
+    :absolute(offset) => position + offset
+    :relative(fraction) => position * (1.0 + fraction)
+  }
+}
+
+pub fn shifted(list: PeakList, shift: Distance) -> PeakList {
+  PeakList.of(list.peaks.map(peak => (moved(peak.position, shift), peak.strength)))
+}
+
 pub fn is_close(tolerance: Distance, query: F64, entry: F64) -> Bool {
   match tolerance {
     :absolute(width) => (query - entry).abs() <= width

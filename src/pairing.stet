@@ -4,13 +4,14 @@
 // only the cells that are within tolerance. So its time is about linear in the number of peaks.
 
 import ./distance { Distance, is_within, reach }
-import ./peak_list { Peak, PeakList }
+import ./peak_list { PeakList }
 
 // Indexes into the `peaks` of a query and of an entry.
 pub data Pair { query: Size, entry: Size }
 
-// The agreement is the sum, over the pairs, of the product of their two weights.
-pub data Pairing { pairs: List<Pair>, agreement: Int }
+// The agreement is the sum, over the pairs, of the product of their two weights. The shift is what
+// moves the entry's peaks to within tolerance of their partners.
+pub data Pairing { pairs: List<Pair>, agreement: Int, shift: Distance }
 
 // A chain is a pairing that's being built. Chains share their earlier pairs, so each is a linked
 // list, from its last pair back, in one list of links.
@@ -18,14 +19,21 @@ data Link { pair: Pair, previous: Size? }
 data Chain { agreement: Int = 0, total_gap: F64 = 0.0, last_link: Size? = none }
 
 // Of the pairings that agree best, returns one whose pairs are closest in total.
-pub fn best_pairing(query: PeakList, entry: PeakList, tolerance: Distance) -> Pairing {
+pub fn best_pairing(
+  query: PeakList,
+  entry: PeakList,
+  tolerance: Distance,
+  shift: Distance,
+) -> Pairing {
+  positions = entry.peaks.map(peak => shift.move(peak.position))
+
   // best[n] is the best chain between the query's peaks so far and the entry's first n. The list
   // stops at the last peak that any has reached, since the chains beyond would all be the same.
   var best: List<Chain> = [Chain {}]
   var links = List<Link>(), window = Window { start: 0, end: 0 }
   for i, peak in query.peaks {
     if query.weights[i] == 0 { continue }
-    window = find_partners(peak.position, entry.peaks, tolerance, near: window.start)
+    window = find_partners(peak.position, positions, tolerance, near: window.start)
     if window.start == window.end { continue }
     best.grow_to(window.end + 1, best[best.size - 1])
 
@@ -34,7 +42,7 @@ pub fn best_pairing(query: PeakList, entry: PeakList, tolerance: Distance) -> Pa
       if entry.weights[j] == 0 { continue }
       longer = Chain {
         agreement: best[j].agreement + query.weights[i] * entry.weights[j],
-        total_gap: best[j].total_gap + (peak.position - entry.peaks[j].position).abs(),
+        total_gap: best[j].total_gap + (peak.position - positions[j]).abs(),
         last_link: links.size,
       }
 
@@ -50,7 +58,7 @@ pub fn best_pairing(query: PeakList, entry: PeakList, tolerance: Distance) -> Pa
   }
 
   chain = best[best.size - 1]
-  Pairing { pairs: chain.pairs(links), agreement: chain.agreement }
+  Pairing { pairs: chain.pairs(links), agreement: chain.agreement, shift }
 }
 
 fn Chain.beats(self, other: Chain) -> Bool {
@@ -72,12 +80,12 @@ fn Chain.pairs(self, links: [Link]) -> List<Pair> {
 data Window { start: Size, end: Size }
 
 // Finds the peaks that are within tolerance of a query's position, by walking from a nearby index.
-fn find_partners(position: F64, peaks: [Peak], tolerance: Distance, near: Size) -> Window {
+fn find_partners(position: F64, others: [F64], tolerance: Distance, near: Size) -> Window {
   width = reach(tolerance, position)
   var start = near
-  while start > 0 and position - peaks[start - 1].position <= width { start -= 1 }
-  while start < peaks.size and position - peaks[start].position > width { start += 1 }
+  while start > 0 and position - others[start - 1] <= width { start -= 1 }
+  while start < others.size and position - others[start] > width { start += 1 }
   var end = start
-  while end < peaks.size and is_within(tolerance, position, peaks[end].position) { end += 1 }
+  while end < others.size and is_within(tolerance, position, others[end]) { end += 1 }
   Window { start, end }
 }

@@ -1,7 +1,7 @@
 import ./model { Sketch, Width, all_pairings, drawn }
 
 fn paired(query: [(F64, F64)], entry: [(F64, F64)], width: F64) -> List<(Int, Int)> {
-  pairing = best_pairing(PeakList.of(query), PeakList.of(entry), :absolute(width))
+  pairing = best_pairing(PeakList.of(query), PeakList.of(entry), :absolute(width), :absolute(0.0))
   pairing.pairs.map(pair => (Int(pair.query), Int(pair.entry)))
 }
 
@@ -27,7 +27,7 @@ test "a very faint peak is paired, and one of no strength isn't" {
 
 test "no pairing agrees better, or as well with closer pairs" (a: Sketch, b: Sketch, width: Width) {
   (query, entry) = (drawn(a), drawn(b))
-  found = best_pairing(query, entry, width.distance())
+  found = best_pairing(query, entry, width.distance(), :absolute(0.0))
   others = all_pairings(query, entry, width.distance())
   expect others.has(found.pairs)
   expect merit(query, entry, found.pairs).0 == found.agreement

@@ -1,0 +1,160 @@
+// Finds the common shift at which an entry agrees best with a query.
+//
+// Two peaks are within tolerance over one interval of shifts. So the ends of those intervals cut
+// the allowed shifts into spans, in each of which the same pairs are possible, and trying one shift
+// from each span is as good as trying them all.
+
+import ./distance { Distance, is_within, reach }
+import ./pairing { Pair, Pairing, best_pairing }
+import ./peak_list { PeakList }
+
+// A shift at which a pair becomes possible and adds its agreement, or stops and takes it away.
+data Edge { shift: F64, change: Int }
+
+// No pairing in the span agrees better than the bound, which is the total of its possible pairs.
+data Span { low: F64, high: F64, bound: i128 }
+
+// Of the pairings that agree best at any shift within the limit, returns one that needs the least.
+pub fn best_shifted_pairing(
+  query: PeakList,
+  entry: PeakList,
+  tolerance: Distance,
+  limit: Distance,
+) -> Pairing {
+  var best = best_pairing(query, entry, tolerance, limit.with_value(0.0))
+  if limit.value() == 0.0 { return best }
+
+  // The bounds usually rule out all but the first few spans.
+  var spans = Heap.of(spans_between(edges(query, entry, tolerance, limit)), is_more_promising)
+  var least_shift = 0.0
+  while spans.pop(is_more_promising) is some(span) {
+    if (span.bound, -span.least_shift()) <= (i128(best.agreement), -least_shift) { break }
+    found = best_pairing(query, entry, tolerance, limit.with_value(halfway(span.low, span.high)))
+    if (found.agreement, -span.least_shift()) > (best.agreement, -least_shift) {
+      best = found
+      least_shift = span.least_shift()
+    }
+  }
+
+  best.shift = centered_shift(query, entry, best, tolerance, limit)
+  best
+}
+
+fn Span.least_shift(self) -> F64 { max(max(@low, -@high), 0.0) }
+
+fn is_more_promising(a: Span, b: Span) -> Bool {
+  a.bound > b.bound or (a.bound == b.bound and a.least_shift() < b.least_shift())
+}
+
+// Returns two edges for each pair that some allowed shift makes possible, in order. Where edges
+// coincide, those that add come first, since an interval includes both of its ends.
+fn edges(query: PeakList, entry: PeakList, tolerance: Distance, limit: Distance) -> List<Edge> {
+  most = limit.value()
+  var found = List<Edge>()
+  for i, peak in query.peaks {
+    width = reach(tolerance, peak.position)
+    start = entry.peaks.partition_point(other => {
+      peak.position - other.position - width > reach(limit, other.position)
+    })
+
+    for j in start..entry.peaks.size {
+      position = entry.peaks[j].position
+      gap = peak.position - position
+      if gap + width < -reach(limit, position) { break }
+      agreement = query.weights[i] * entry.weights[j]
+      if agreement == 0 { continue }
+
+      // A relative shift doesn't move a peak at 0, so one that's in reach is always in reach.
+      unit = limit.unit_at(position)
+      (a, b) = if unit == 0.0 {
+        (-most, most)
+      } else {
+        ((gap - width) / unit, (gap + width) / unit)
+      }
+
+      found.push(Edge { shift: min(a, b).clamp(-most, most), change: agreement })
+      found.push(Edge { shift: max(a, b).clamp(-most, most), change: -agreement })
+    }
+  }
+
+  found.sort_with((a, b) => a.shift < b.shift or (a.shift == b.shift and a.change > b.change))
+  found
+}
+
+fn spans_between(sorted: [Edge]) -> List<Span> {
+  var spans = List<Span>(), bound: i128 = 0
+  for at in 1..sorted.size {
+    (left, right) = (sorted[at - 1], sorted[at])
+    bound += left.change
+
+    // A single shift is only worth a try of its own where one interval ends as another starts.
+    if left.shift < right.shift or (left.change > 0 and right.change < 0) {
+      spans.push(Span { low: left.shift, high: right.shift, bound })
+    }
+  }
+
+  spans
+}
+
+// A pairing holds over a range of shifts. This returns the allowed one that fits its pairs best.
+fn centered_shift(
+  query: PeakList,
+  entry: PeakList,
+  found: Pairing,
+  tolerance: Distance,
+  limit: Distance,
+) -> Distance {
+  var good = found.shift
+  var bad = least_squares_shift(query, entry, found.pairs, limit) else return good
+
+  // The ideal shift may be over the limit, or pull a weak pair out of tolerance. Bisection finds
+  // the nearest that doesn't, where a formula could be rounded to the wrong side of the edge.
+  var value = bad
+  for _ in 0..bisections {
+    shift = limit.with_value(value)
+    if value.abs() <= limit.value() and all_fit(query, entry, found.pairs, tolerance, shift) {
+      if value == bad { return shift }
+      good = shift
+    } else {
+      bad = value
+    }
+
+    value = halfway(good.value(), bad)
+  }
+
+  good
+}
+
+// One for each bit of a float's precision.
+const bisections = 53
+
+fn all_fit(
+  query: PeakList,
+  entry: PeakList,
+  pairs: [Pair],
+  tolerance: Distance,
+  shift: Distance,
+) -> Bool {
+  pairs.all(pair => {
+    moved = shift.move(entry.peaks[pair.entry].position)
+    is_within(tolerance, query.peaks[pair.query].position, moved)
+  })
+}
+
+// Weighs each pair by its agreement. Returns none if no shift moves any pair, or the sums overflow.
+fn least_squares_shift(query: PeakList, entry: PeakList, pairs: [Pair], kind: Distance) -> F64? {
+  var pull = 0.0, total = 0.0
+  for pair in pairs {
+    position = entry.peaks[pair.entry].position
+    unit = kind.unit_at(position)
+    weight = F64(query.weights[pair.query] * entry.weights[pair.entry])
+    pull += weight * unit * (query.peaks[pair.query].position - position)
+    total += weight * unit * unit
+  }
+
+  shift = pull / total
+  if shift.is_finite() { shift } else { none }
+}
+
+// Halving first avoids an overflow, but among the tiniest floats it can round past either end.
+fn halfway(a: F64, b: F64) -> F64 { (a / 2.0 + b / 2.0).clamp(min(a, b), max(a, b)) }

@@ -1,0 +1,108 @@
+import ./comparison { Matching, compare }
+import ./model {
+  Sketch, Width, all_pairings, best_score, drawn, is_close, moved, plain_score, rounding, shifted,
+}
+
+fn at(positions: [F64]) -> PeakList { PeakList.of(positions.map(position => (position, 1.0))) }
+
+test "an offset is found in either direction, but only within the limit" {
+  offset = each(-3.25, 3.25)
+  entry = at([10.0, 24.0, 47.0])
+  query = shifted(entry, :absolute(offset))
+  found = best_shifted_pairing(query, entry, :absolute(0.1), :absolute(each(4.0, F64.max_value())))
+  expect found.pairs.size == 3 and found.shift.value().is_near(offset, 1e-12)
+  expect best_shifted_pairing(query, entry, :absolute(0.1), :absolute(3.0))
+    == Pairing { pairs: [], agreement: 0, shift: :absolute(0.0) }
+}
+
+test "a machine that runs 4% fast needs a relative shift" {
+  (query, entry) = (at([0.0, 26.0, 52.0, 104.0]), at([0.0, 25.0, 50.0, 100.0]))
+  found = best_shifted_pairing(query, entry, :absolute(0.1), :relative(0.05))
+  expect found.pairs.size == 4
+  expect found.shift is :relative(fraction) and fraction.is_near(0.04, 1e-12)
+  expect best_shifted_pairing(query, entry, :absolute(0.1), :absolute(5.0)).pairs.size == 1
+}
+
+test "of two equally good shifts, the smaller wins" {
+  sign = each(1.0, -1.0)
+  found =
+    best_shifted_pairing(at([-4.0 * sign, 3.0 * sign]), at([0.0]), :absolute(0.5), :absolute(9.0))
+  expect found.shift == :absolute(3.0 * sign)
+}
+
+test "the shift favors strong pairs, as far as the tolerance and the limit allow" {
+  entry = PeakList.of([(10.0, 3.0), (20.0, 1.0)])
+  query = PeakList.of([(12.0, 3.0), (21.0, 1.0)])
+  (width, most, expected) = each((3.0, 5.0, 1.9), (1.0, 5.0, 1.9), (0.6, 5.0, 1.6), (1.0, 1.2, 1.2))
+  found = best_shifted_pairing(query, entry, :absolute(width), :absolute(most))
+  expect found.pairs.size == 2 and found.shift.value().is_near(expected, rounding)
+}
+
+test "a pairing that holds at just one shift is found" {
+  found = best_shifted_pairing(at([12.0, 21.0]), at([10.0, 20.0]), :absolute(0.5), :absolute(5.0))
+  expect found.pairs.size == 2 and found.shift.value().is_near(1.5, 1e-12)
+}
+
+test "where rounding spoils that one shift, a pair is still found beside it" {
+  for tenths in 0..200 {
+    entry = at([F64(tenths) / 10.0, F64(tenths + 100) / 10.0])
+    query = at([F64(tenths + 7) / 10.0, F64(tenths + 109) / 10.0])
+    expect not best_shifted_pairing(query, entry, :absolute(0.1), :absolute(1.0)).pairs.is_empty()
+  }
+}
+
+// Every edge of an absolute shift is on the grid, so for those the model is exhaustive.
+test "no shift on a fine grid scores better" (a: Sketch, b: Sketch, width: Width, most: Width) {
+  (query, entry, tolerance, limit) = (drawn(a), drawn(b), width.distance(), most.shift_limit())
+  found = compare(query, entry, Matching.new(tolerance, limit))
+  expect found.shift.value().abs() <= limit.value()
+  expect (found.shift is :relative(_)) == most.is_relative
+  expect all_pairings(query, shifted(entry, found.shift), tolerance).has(found.pairs)
+  expect found.score.is_near(plain_score(query, entry, found.pairs), rounding)
+  for step in -4 * most.steps..=4 * most.steps {
+    shift: Distance = if most.is_relative {
+      :relative(F64(step) / 64.0)
+    } else {
+      :absolute(F64(step) / 8.0)
+    }
+
+    expect best_score(query, shifted(entry, shift), tolerance) <= found.score + rounding
+  }
+}
+
+table Extreme | size: F64 {
+  zero        | 0.0
+  tiniest     | 5e-324
+  tiny        | 1.5e-323
+  half        | 0.5
+  nearly_one  | 0.9999999999999999
+  huge        | 1e308
+  largest     | 1.7976931348623157e308
+}
+
+fn extreme_list(peaks: [(Bool, Extreme, Extreme)]) -> PeakList {
+  PeakList.of(peaks.map(((is_negative, position, strength)) => {
+    (if is_negative { -position.size } else { position.size }, strength.size)
+  }))
+}
+
+fn extreme_distance(choice: (Bool, Extreme)) -> Distance {
+  if choice.0 { :relative(choice.1.size) } else { :absolute(choice.1.size) }
+}
+
+test "the rules hold at the ends of a float's range" (
+  a: List<(Bool, Extreme, Extreme)>,
+  b: List<(Bool, Extreme, Extreme)>,
+  width: (Bool, Extreme),
+  most: (Bool, Extreme),
+) {
+  (query, entry, tolerance) = (extreme_list(a), extreme_list(b), extreme_distance(width))
+  matching = Matching.new(tolerance, extreme_distance(most)) catch :max_shift { return }
+  found = compare(query, entry, matching)
+  expect 0.0 <= compare(query, entry, Matching.new(tolerance)).score <= found.score <= 1.0
+  expect found.shift.value().abs() <= most.1.size
+  for pair in found.pairs {
+    position = moved(entry.peaks[pair.entry].position, found.shift)
+    expect is_close(tolerance, query.peaks[pair.query].position, position)
+  }
+}

@@ -4,6 +4,7 @@ pub module
 
 import ./src/comparison
 import ./src/distance
+import ./src/library
 import ./src/pairing
 import ./src/peak_list
 
@@ -20,6 +21,11 @@ pub type Distance = distance.Distance
 // The rules for pairing peaks, made by `Matching.new`.
 pub type Matching = comparison.Matching
 pub type BadMatching = comparison.BadMatching
+
+// Labeled peak lists. `search` ranks them against a query.
+pub type Library = library.Library
+pub type Entry = library.Entry
+pub type Hit = library.Hit
 
 // What `compare` found.
 pub type Comparison = comparison.Comparison

@@ -1,6 +1,7 @@
 // Small generated inputs, and a slow model of pairing that tries every possibility. The model is
 // written from the spec, and calls none of the code that it checks.
 import ./distance { Distance }
+import ./library { Library }
 import ./pairing { Pair }
 import ./peak_list { PeakList }
 
@@ -79,3 +80,9 @@ pub type Exponent = Int where -300 <= it <= 300
 pub data Scale { digits: u16, exponent: Exponent }
 
 pub fn Scale.factor(self) -> F64 { F64.from_decimal(Int(@digits) + 1, @exponent) }
+
+pub fn library_of(sketches: [Sketch]) -> Library {
+  var library = Library.new()
+  for index, sketch in sketches { library.add("entry {index}", drawn(sketch)) }
+  library
+}

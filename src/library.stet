@@ -1,0 +1,35 @@
+// A library of labeled peak lists, and the search that ranks them against a query.
+
+import ./comparison { Comparison, Matching, compare }
+import ./distance { Distance }
+import ./pairing { Pair }
+import ./peak_list { PeakList }
+
+pub data Entry { label: Text, list: PeakList }
+pub type Library { pub readonly entries: List<Entry> }
+
+pub fn Library.new() -> Library { Library { entries: [] } }
+
+// Entries may share a label, as several measurements of one thing do.
+pub fn Library.add(edit self, take label: Text, take list: PeakList) {
+  @entries.push(Entry { label, list })
+}
+
+// An entry's label and its index in `entries`, with the fields of its Comparison.
+pub data Hit { label: Text, index: Size, score: F64, shift: Distance, pairs: List<Pair> }
+
+// Returns the entries that pair with any of the query's peaks, best first, or just the `top` few.
+// Those with equal scores stay in the order that they were added.
+pub fn Library.search(self, query: PeakList, matching: Matching, top: Size? = none) -> List<Hit> {
+  var hits = List<Hit>()
+  for index, entry in @entries {
+    Comparison { score, shift, pairs } = compare(query, entry.list, matching)
+    if not pairs.is_empty() {
+      hits.push(Hit { label: entry.label, index, score, shift, pairs })
+    }
+  }
+
+  hits.sort_by(hit => -hit.score)
+  if top is some(count) { hits.truncate(count) }
+  hits
+}

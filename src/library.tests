@@ -1,0 +1,61 @@
+import ./model { Scale, Sketch, Width, best_score, drawn, library_of, rounding }
+
+fn lamps() -> Library {
+  var library = Library.new()
+  library.add("hydrogen", PeakList.of([(486.1, 80.0), (656.3, 180.0)]))
+  library.add("helium", PeakList.of([(501.6, 100.0), (587.6, 500.0)]))
+  library.add("sodium", PeakList.of([(589.0, 1000.0), (589.6, 500.0)]))
+  library
+}
+
+fn labels(hits: [Hit]) -> List<Text> { hits.map(hit => hit.label) }
+
+test "entries are ranked, and those with no pair are left out" {
+  query = PeakList.of([(588.9, 2.1), (589.7, 1.0)])
+  loose = Matching.new(:absolute(2.0))
+  expect labels(lamps().search(query, loose)) == ["sodium", "helium"]
+  expect labels(lamps().search(query, loose, top: 9)) == ["sodium", "helium"]
+  expect labels(lamps().search(query, loose, top: 1)) == ["sodium"]
+  expect labels(lamps().search(query, Matching.new(:relative(0.001)))) == ["sodium"]
+  expect lamps().search(query, loose, top: 0).is_empty()
+  expect lamps().search(PeakList.of([]), loose).is_empty()
+  expect Library.new().search(query, loose).is_empty()
+}
+
+test "entries that differ only in scale tie, and keep their order" {
+  var library = Library.new()
+  for scale in [0.1, 7.0, 1e-9, 3.3] { library.add("pump", drawn([(1, 3), (2, 1), (5, 2)], scale)) }
+  hits = library.search(drawn([(1, 5), (2, 2)]), Matching.new(:absolute(0.0)))
+  expect hits.map(hit => hit.index) == [0, 1, 2, 3]
+}
+
+test "every entry that can score is ranked by its best score" (
+  entries: List<Sketch>,
+  sketch: Sketch,
+  width: Width,
+) {
+  hits = library_of(entries).search(drawn(sketch), Matching.new(width.distance()))
+  for index, entry in entries {
+    expected = best_score(drawn(sketch), drawn(entry), width.distance())
+    own = hits.filter(hit => hit.index == index)
+    expect own.size == Int(expected > 0.0)
+    expect own.all(hit => hit.label == "entry {index}" and hit.score.is_near(expected, rounding))
+  }
+
+  for at in 1..hits.size {
+    expect (-hits[at - 1].score, hits[at - 1].index) < (-hits[at].score, hits[at].index)
+  }
+}
+
+test "scaling a query leaves its ranking unchanged" (
+  entries: List<Sketch>,
+  sketch: Sketch,
+  width: Width,
+  limit: Width,
+  scale: Scale,
+) {
+  library = library_of(entries)
+  matching = Matching.new(width.distance(), limit.shift_limit())
+  expect library.search(drawn(sketch, scale.factor()), matching)
+    == library.search(drawn(sketch), matching)
+}

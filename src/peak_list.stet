@@ -22,7 +22,7 @@ const unit_length = 1 << 30
 pub type Weight = Int where 0 <= it <= unit_length
 
 pub type PeakList {
-  // In order of position, and then of strength.
+  // In order of position.
   pub readonly peaks: List<Peak>,
   internal readonly weights: List<Weight>,
   // The sum of the weights' squares, which their rounding makes differ a little from list to list.
@@ -41,7 +41,13 @@ pub fn PeakList.new(peaks: [Peak]) -> PeakList fails BadPeak {
     if not is_strength(peak.strength) { fail :strength(index) }
   }
 
-  sorted = peaks.sorted_by(peak => (peak.position, peak.strength))
+  PeakList.of_checked(peaks.sorted_by(peak => (peak.position, peak.strength)))
+}
+
+// For peaks that are already valid and in order of position.
+internal fn PeakList.of_checked(take sorted: List<Peak>) -> PeakList {
+  proved require every peak in sorted { peak.position.is_finite() and is_strength(peak.strength) }
+
   weights = weights_of(sorted)
   squared_length = weights.sum(weight => weight * weight)
   PeakList { peaks: sorted, weights, squared_length }
@@ -54,9 +60,14 @@ pub fn PeakList.of(peaks: [(F64, F64)]) -> PeakList fails BadPeak {
 
 fn is_strength(number: F64) -> Bool { number.is_finite() and number >= 0.0 }
 
+// It's 0 if there are no peaks.
+pub fn greatest_strength(peaks: [Peak]) -> F64 {
+  peaks.max_by(peak => peak.strength)?.strength else 0.0
+}
+
 fn weights_of(peaks: [Peak]) -> List<Weight> {
   // Dividing by the strongest first keeps the squares from overflowing, or all vanishing.
-  strongest = peaks.max_by(peak => peak.strength)?.strength else return []
+  strongest = greatest_strength(peaks)
   if strongest == 0.0 { return List.filled(peaks.size, Weight(0)) }
   length = peaks.sum(peak => (peak.strength / strongest).powi(2)).sqrt()
   peaks.map(peak => {

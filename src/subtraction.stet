@@ -1,0 +1,64 @@
+// Works out how much of an entry a query holds, and takes that much away.
+
+import ./pairing { Pair }
+import ./peak_list { Peak, PeakList, greatest_strength }
+
+// Returns the factor that takes the entry's strengths to the query's, which is a weighted median of
+// the pairs' ratios. A mean or a least-squares fit would be inflated by every peak that another
+// component shares. At the ends of a float's range, the result may be 0 or infinite.
+pub fn fitted_amount(query: PeakList, entry: PeakList, pairs: [Pair]) -> F64 {
+  require not pairs.is_empty()
+
+  // Strong peaks are measured better. The square root keeps one from outvoting all the others.
+  var votes = pairs.map(pair => Vote {
+    ratio: query.peaks[pair.query].strength / entry.peaks[pair.entry].strength,
+    weight: entry.weights[pair.entry].isqrt(),
+  })
+
+  votes.sort_by(vote => vote.ratio)
+  total = votes.sum(vote => vote.weight)
+  var counted = 0
+  for vote in votes[..votes.size - 1] {
+    counted += vote.weight
+    if 2 * counted >= total { return vote.ratio }
+  }
+
+  votes[votes.size - 1].ratio
+}
+
+data Vote { ratio: F64, weight: Int }
+
+// Returns the query's peaks, with an amount of the entry taken from those that are paired.
+pub fn subtract(query: PeakList, entry: PeakList, pairs: [Pair], amount: F64) -> PeakList {
+  require amount.is_finite(), amount > 0.0
+
+  var peaks = copy query.peaks
+  for pair in pairs {
+    taken = amount * entry.peaks[pair.entry].strength
+    peaks[pair.query].strength = remainder(query.peaks[pair.query].strength, taken)
+  }
+
+  PeakList.of_checked(peaks)
+}
+
+// Less than this fraction of a peak is rounding error. If it were kept, an exact mixture would have
+// unexplained peaks, and which ones would depend on the query's scale.
+const dust = 1e-9
+
+fn remainder(strength: F64, taken: F64) -> F64 {
+  left = strength - taken
+  if left > strength * dust { left } else { 0.0 }
+}
+
+// The fraction of a query's total strength that went between two stages of subtracting from it.
+pub fn share_removed(query: PeakList, before: PeakList, after: PeakList) -> F64 {
+  // Dividing by the strongest keeps the sums from overflowing.
+  strongest = greatest_strength(query.peaks)
+  var removed = 0.0, total = 0.0
+  for index, peak in query.peaks {
+    removed += (before.peaks[index].strength - after.peaks[index].strength) / strongest
+    total += peak.strength / strongest
+  }
+
+  removed / total
+}

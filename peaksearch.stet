@@ -22,10 +22,16 @@ pub type Distance = distance.Distance
 pub type Matching = comparison.Matching
 pub type BadMatching = comparison.BadMatching
 
-// Labeled peak lists. `search` ranks them against a query.
+// Labeled peak lists. `search` ranks them against a query, and `explain` finds a mixture of them.
 pub type Library = library.Library
 pub type Entry = library.Entry
 pub type Hit = library.Hit
+
+// What `Library.explain` takes, returns and fails with.
+pub type Thresholds = library.Thresholds
+pub type Mixture = library.Mixture
+pub type Component = library.Component
+pub type CantExplain = library.CantExplain
 
 // What `compare` found.
 pub type Comparison = comparison.Comparison

@@ -1,9 +1,12 @@
 // A library of labeled peak lists, and the search that ranks them against a query.
 
+part mixture
+
 import ./comparison { Comparison, Matching, compare }
 import ./distance { Distance }
 import ./pairing { Pair }
-import ./peak_list { PeakList }
+import ./peak_list { Peak, PeakList }
+import ./subtraction { fitted_amount, share_removed, subtract }
 
 pub data Entry { label: Text, list: PeakList }
 pub type Library { pub readonly entries: List<Entry> }

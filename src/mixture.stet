@@ -1,0 +1,100 @@
+// Explains a query as a mixture, by subtracting the best good match until there isn't one.
+
+part of library
+
+// What counts as a good match. Each minimum is from 0 to 1, and is for that field of a Component.
+pub data Thresholds {
+  min_score: F64 = 0.2,
+  min_coverage: F64 = 0.5,
+  min_share: F64 = 0.01,
+  max_components: Size? = none,
+}
+
+pub data Component {
+  label: Text,
+  // In the library's `entries`.
+  index: Size,
+  // What the entry's strengths were multiplied by before they were subtracted.
+  amount: F64,
+  // Against what the earlier components had left of the query.
+  score: F64,
+  // The fraction of the entry's total strength that was paired.
+  coverage: F64,
+  // The fraction of the whole query's total strength that this removed.
+  share: F64,
+  shift: Distance,
+  // Their query indexes are those of the whole query.
+  pairs: List<Pair>,
+}
+
+pub data Mixture {
+  // In the order that they were subtracted.
+  components: List<Component>,
+  // The query's peaks that have any strength left, with that strength.
+  unexplained: List<Peak>,
+}
+
+// `amount_out_of_range` holds the index of an entry whose strengths are about 10^308 or more times
+// the query's, or the other way around.
+pub type CantExplain = bad_threshold | amount_out_of_range(Size)
+
+pub CantExplain is Shown {
+  fn text(self) -> Text {
+    match self {
+      :bad_threshold => "min_score, min_coverage and min_share must each be from 0 to 1"
+      :amount_out_of_range(index) =>
+        "the amount of the entry at index {index} doesn't fit in a float"
+    }
+  }
+}
+
+// Each entry is subtracted at most once, and an earlier choice is never revised.
+pub fn Library.explain(
+  self,
+  query: PeakList,
+  matching: Matching,
+  thresholds: Thresholds = Thresholds {},
+) -> Mixture fails CantExplain {
+  if not thresholds.are_fractions() { fail :bad_threshold }
+  var components = List<Component>(), left = query
+  while components.size < (thresholds.max_components else @entries.size) {
+    unused = @search(left, matching).filter(hit => components.all(used => used.index != hit.index))
+    step = @first_good_step(unused, query, left, thresholds) else break
+    components.push(step.component)
+    left = step.left
+  }
+
+  Mixture { components, unexplained: left.peaks.filter(peak => peak.strength > 0.0) }
+}
+
+fn Thresholds.are_fractions(self) -> Bool {
+  [@min_score, @min_coverage, @min_share].all(minimum => 0.0 <= minimum <= 1.0)
+}
+
+// A component, and what's left of the query once it's subtracted.
+data Step { component: Component, left: PeakList }
+
+fn Library.first_good_step(
+  self,
+  hits: [Hit],
+  query: PeakList,
+  before: PeakList,
+  thresholds: Thresholds,
+) -> Step? fails CantExplain {
+  for hit in hits {
+    Hit { label, index, score, shift, pairs } = hit
+    entry = @entries[index].list
+    coverage = F64(pairs.sum(pair => Int(entry.weights[pair.entry])))
+      / F64(entry.weights.sum(weight => Int(weight)))
+    if score < thresholds.min_score or coverage < thresholds.min_coverage { continue }
+    amount = fitted_amount(before, entry, pairs)
+    if not (amount.is_finite() and amount > 0.0) { fail :amount_out_of_range(index) }
+    left = subtract(before, entry, pairs, amount)
+    share = share_removed(query, before, left)
+    if share < thresholds.min_share { continue }
+    component = Component { label, index, amount, score, coverage, share, shift, pairs }
+    return Step { component, left }
+  }
+
+  none
+}

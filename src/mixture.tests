@@ -1,0 +1,131 @@
+import ./model { Scale, Sketch, Width, drawn, is_close, library_of, moved, rounding }
+
+// The first two share the peak at 30.
+fn faults() -> Library {
+  var library = Library.new()
+  library.add("shaft", PeakList.of([(10.0, 4.0), (20.0, 2.0), (30.0, 2.0)]))
+  library.add("bearing", PeakList.of([(30.0, 3.0), (47.0, 3.0), (71.0, 2.0)]))
+  library.add("gear", PeakList.of([(200.0, 1.0), (225.0, 1.0), (250.0, 1.0)]))
+  library
+}
+
+// Three of the shaft, half of the bearing, and a stray peak that's one of the gear's.
+fn measured() -> PeakList {
+  PeakList.of([(10.1, 12.0), (19.9, 6.0), (30.0, 7.5), (47.1, 1.5), (70.9, 1.0), (225.0, 2.0)])
+}
+
+fn labels_found(thresholds: Thresholds) -> List<Text> {
+  mixture = faults().explain(measured(), Matching.new(:absolute(0.2)), thresholds)
+  mixture.components.map(component => component.label)
+}
+
+test "components that share a peak are recovered, and a stray peak is left" {
+  mixture = faults().explain(measured(), Matching.new(:absolute(0.2)))
+  expect mixture.components.map(found => (found.index, found.amount)) == [(0, 3.0), (1, 0.5)]
+  expect mixture.unexplained == [Peak { position: 225.0, strength: 2.0 }]
+  bearing = mixture.components[1]
+  expect bearing.coverage == 1.0 and bearing.share.is_near(4.0 / 30.0, 1e-15)
+  expect bearing.score.is_near(F64(5.5 / 9.5).sqrt(), rounding)
+}
+
+test "each threshold decides what's subtracted" {
+  expect labels_found(Thresholds { min_score: 0.9 }) == ["shaft"]
+  expect labels_found(Thresholds { min_share: 0.2 }) == ["shaft"]
+  expect labels_found(Thresholds { min_coverage: 0.3 }) == ["shaft", "bearing", "gear"]
+  expect labels_found(Thresholds { min_coverage: 1.0 }) == ["shaft", "bearing"]
+  expect labels_found(Thresholds { max_components: 1 }) == ["shaft"]
+  expect labels_found(Thresholds { max_components: 0 }).is_empty()
+}
+
+test "a threshold that isn't a fraction is refused" {
+  bad = each(-0.1, 50.0, F64.nan())
+  expect labels_found(Thresholds { min_score: bad }) fails :bad_threshold
+  expect labels_found(Thresholds { min_coverage: bad }) fails :bad_threshold
+  expect labels_found(Thresholds { min_share: bad }) fails :bad_threshold
+}
+
+test "a top hit that's mostly missing doesn't hide a good match below it" {
+  query = PeakList.of([(10.0, 4.0), (20.0, 2.0), (30.0, 2.0), (225.0, 12.0)])
+  matching = Matching.new(:absolute(0.2))
+  expect faults().search(query, matching)[0].label == "gear"
+  expect faults().explain(query, matching).components.map(found => found.label) == ["shaft"]
+}
+
+test "each component has its own shift" {
+  query =
+    PeakList.of([(11.0, 4.0), (21.0, 2.0), (31.0, 2.0), (198.0, 0.1), (223.0, 0.1), (248.0, 0.1)])
+  mixture = faults().explain(query, Matching.new(:absolute(0.2), max_shift: :absolute(3.0)))
+  expect mixture.components.map(found => found.shift.value().round_to(9)) == [1.0, -2.0]
+  expect mixture.unexplained.is_empty()
+}
+
+test "with no entries or no peaks, there are no components" {
+  matching = Matching.new(:absolute(0.2))
+  expect Library.new().explain(measured(), matching)
+    == Mixture { components: [], unexplained: measured().peaks }
+  expect faults().explain(PeakList.of([(10.0, 0.0)]), matching)
+    == Mixture { components: [], unexplained: [] }
+}
+
+test "an amount that no float can hold is a failure" {
+  (ours, theirs) = each((1e200, 1e-200), (1e-200, 1e200))
+  var library = faults()
+  library.add("extreme", PeakList.of([(1.0, theirs)]))
+  expect library.explain(
+    PeakList.of([(1.0, ours)]),
+    Matching.new(:absolute(0.0)),
+  ) fails :amount_out_of_range(3)
+}
+
+const anything = Thresholds { min_score: 0.0, min_coverage: 0.0, min_share: 0.0 }
+
+test "subtracting the components by hand leaves the unexplained peaks" (
+  entries: List<Sketch>,
+  sketch: Sketch,
+  width: Width,
+  limit: Width,
+) {
+  (library, query) = (library_of(entries), drawn(sketch))
+  mixture = library.explain(query, Matching.new(width.distance(), limit.shift_limit()), anything)
+  var left = copy query.peaks
+  for found in mixture.components {
+    expect mixture.components.count(other => other.index == found.index) == 1
+    var removed = 0.0
+    for pair in found.pairs {
+      partner = library.entries[found.index].list.peaks[pair.entry]
+      edit peak = left[pair.query]
+      expect is_close(width.distance(), peak.position, moved(partner.position, found.shift))
+      taken = min(peak.strength, found.amount * partner.strength)
+      peak.strength -= taken
+      removed += taken
+    }
+
+    expect found.share.is_near(removed / query.peaks.sum(peak => peak.strength), 1e-12)
+  }
+
+  left.retain(peak => peak.strength > 1e-12)
+  expect mixture.unexplained.size == left.size
+  for at, peak in mixture.unexplained {
+    expect peak.position == left[at].position and peak.strength.is_near(left[at].strength, 1e-12)
+  }
+}
+
+test "scaling a query scales its amounts, and leaves its components' scores unchanged" (
+  entries: List<Sketch>,
+  sketch: Sketch,
+  width: Width,
+  limit: Width,
+  scale: Scale,
+) {
+  library = library_of(entries)
+  matching = Matching.new(width.distance(), limit.shift_limit())
+  plain = library.explain(drawn(sketch), matching, anything)
+  scaled = library.explain(drawn(sketch, scale.factor()), matching, anything)
+  expect scaled.components.size == plain.components.size
+  expect scaled.unexplained.size == plain.unexplained.size
+  for at, found in scaled.components {
+    expected = plain.components[at]
+    expect found.index == expected.index and found.score.is_near(expected.score, rounding)
+    expect (found.amount / scale.factor()).is_near(expected.amount, 1e-12)
+  }
+}

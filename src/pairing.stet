@@ -3,7 +3,7 @@
 // This is the usual dynamic program for aligning two sequences, but it keeps one row and visits
 // only the cells that are within tolerance. So its time is about linear in the number of peaks.
 
-import ./distance { Distance, is_within, reach }
+import ./distance { Distance, reach }
 import ./peak_list { PeakList }
 
 // Indexes into the `peaks` of a query and of an entry.
@@ -18,12 +18,14 @@ pub data Pairing { pairs: List<Pair>, agreement: Int, shift: Distance }
 data Link { pair: Pair, previous: Size? }
 data Chain { agreement: Int = 0, total_gap: F64 = 0.0, last_link: Size? = none }
 
-// Of the pairings that agree best, returns one whose pairs are closest in total.
+// Of the pairings that agree best, returns one whose pairs are closest in total. `slack` widens
+// the tolerance by that much on each side.
 pub fn best_pairing(
   query: PeakList,
   entry: PeakList,
   tolerance: Distance,
   shift: Distance,
+  slack: F64 = 0.0,
 ) -> Pairing {
   positions = entry.peaks.map(peak => shift.move(peak.position))
 
@@ -33,7 +35,8 @@ pub fn best_pairing(
   var links = List<Link>(), window = Window { start: 0, end: 0 }
   for i, peak in query.peaks {
     if query.weights[i] == 0 { continue }
-    window = find_partners(peak.position, positions, tolerance, near: window.start)
+    width = reach(tolerance, peak.position) + slack
+    window = find_partners(peak.position, positions, width, near: window.start)
     if window.start == window.end { continue }
     best.grow_to(window.end + 1, best[best.size - 1])
 
@@ -79,13 +82,12 @@ fn Chain.pairs(self, links: [Link]) -> List<Pair> {
 // A run of an entry's peaks.
 data Window { start: Size, end: Size }
 
-// Finds the peaks that are within tolerance of a query's position, by walking from a nearby index.
-fn find_partners(position: F64, others: [F64], tolerance: Distance, near: Size) -> Window {
-  width = reach(tolerance, position)
+// Finds the peaks that are within a width of a query's position, by walking from a nearby index.
+fn find_partners(position: F64, others: [F64], width: F64, near: Size) -> Window {
   var start = near
   while start > 0 and position - others[start - 1] <= width { start -= 1 }
   while start < others.size and position - others[start] > width { start += 1 }
   var end = start
-  while end < others.size and is_within(tolerance, position, others[end]) { end += 1 }
+  while end < others.size and (position - others[end]).abs() <= width { end += 1 }
   Window { start, end }
 }

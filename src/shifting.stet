@@ -12,7 +12,7 @@ import ./peak_list { PeakList }
 data Edge { shift: F64, change: Int }
 
 // No pairing in the span agrees better than the bound, which is the total of its possible pairs.
-data Span { low: F64, high: F64, bound: i128 }
+data Span { index: Size, low: F64, high: F64, bound: i128 }
 
 // Of the pairings that agree best at any shift within the limit, returns one that needs the least.
 pub fn best_shifted_pairing(
@@ -24,11 +24,24 @@ pub fn best_shifted_pairing(
   var best = best_pairing(query, entry, tolerance, limit.with_value(0.0))
   if limit.value() == 0.0 { return best }
 
-  // The bounds usually rule out all but the first few spans.
-  var spans = Heap.of(spans_between(edges(query, entry, tolerance, limit)), is_more_promising)
+  spans = spans_between(edges(query, entry, tolerance, limit))
+  group_size = spans.size.isqrt()
+  var waiting = Heap.of(spans, is_more_promising), group_bounds = Map<Int, Int>()
   var least_shift = 0.0
-  while spans.pop(is_more_promising) is some(span) {
+  while waiting.pop(is_more_promising) is some(span) {
     if (span.bound, -span.least_shift()) <= (i128(best.agreement), -least_shift) { break }
+
+    // Their own bounds usually rule out all but a few spans, but not where crowded peaks compete
+    // for partners. Then it pays to rule out a whole group of neighboring spans with one pairing.
+    if spans.size - waiting.size > group_size {
+      start = span.index - span.index % group_size
+      bound = group_bounds.get_or_insert_by(start, () => {
+        group_bound(query, entry, tolerance, limit, spans[start..].first_items(group_size))
+      })
+
+      if bound < best.agreement { continue }
+    }
+
     found = best_pairing(query, entry, tolerance, limit.with_value(halfway(span.low, span.high)))
     if (found.agreement, -span.least_shift()) > (best.agreement, -least_shift) {
       best = found
@@ -38,6 +51,26 @@ pub fn best_shifted_pairing(
 
   best.shift = centered_shift(query, entry, best, tolerance, limit)
   best
+}
+
+// No pairing in these consecutive spans agrees better than the best one at their middle does, with
+// the tolerance widened to cover them all.
+fn group_bound(
+  query: PeakList,
+  entry: PeakList,
+  tolerance: Distance,
+  limit: Distance,
+  spans: [Span],
+) -> Int {
+  (low, high) = (spans[0].low, spans[spans.size - 1].high)
+  farthest = max(-entry.peaks[0].position, entry.peaks[entry.peaks.size - 1].position)
+  middle = limit.with_value(halfway(low, high))
+  movement = reach(limit.with_value(high / 2.0 - low / 2.0), farthest)
+
+  // This is far more than rounding can add to a movement, or to a gap that's within tolerance.
+  extent = farthest + reach(limit, farthest)
+  rounding = 1e-12 * (extent + reach(tolerance, extent))
+  best_pairing(query, entry, tolerance, middle, slack: movement + rounding).agreement
 }
 
 fn Span.least_shift(self) -> F64 { max(max(@low, -@high), 0.0) }
@@ -89,7 +122,7 @@ fn spans_between(sorted: [Edge]) -> List<Span> {
 
     // A single shift is only worth a try of its own where one interval ends as another starts.
     if left.shift < right.shift or (left.change > 0 and right.change < 0) {
-      spans.push(Span { low: left.shift, high: right.shift, bound })
+      spans.push(Span { index: spans.size, low: left.shift, high: right.shift, bound })
     }
   }
 

@@ -1,3 +1,4 @@
+import random
 import ./comparison { Matching, compare }
 import ./model {
   Sketch, Width, all_pairings, best_score, drawn, is_close, moved, plain_score, rounding, shifted,
@@ -68,6 +69,25 @@ test "no shift on a fine grid scores better" (a: Sketch, b: Sketch, width: Width
 
     expect best_score(query, shifted(entry, shift), tolerance) <= found.score + rounding
   }
+}
+
+test "in crowded lists, the bounds never rule out the best span" (
+  seed: u32,
+  width: Width,
+  most: Width,
+) {
+  var rng = random.new(seed)
+  (query, entry) = (crowded_list(edit rng), crowded_list(edit rng))
+  (tolerance, limit) = (width.distance(), most.shift_limit())
+  found = best_shifted_pairing(query, entry, tolerance, limit)
+  for span in spans_between(edges(query, entry, tolerance, limit)) {
+    shift = limit.with_value(halfway(span.low, span.high))
+    expect best_pairing(query, entry, tolerance, shift).agreement <= found.agreement
+  }
+}
+
+fn crowded_list(edit rng: random.Rng) -> PeakList {
+  PeakList.of(List.filled_by(15, _ => (rng.float() * 30.0 - 10.0, rng.float())))
 }
 
 table Extreme | size: F64 {

@@ -3,6 +3,7 @@
 import ./distance { Distance }
 import ./pairing { Pair }
 import ./peak_list { PeakList }
+import ./rules { are_in_order, is_within_tolerance }
 import ./shifting { best_shifted_pairing }
 
 // The rules for pairing peaks.
@@ -43,6 +44,11 @@ pub data Comparison {
 }
 
 pub fn compare(query: PeakList, entry: PeakList, matching: Matching) -> Comparison {
+  claim are_in_order(result.pairs)
+  claim every pair in result.pairs {
+    is_within_tolerance(pair, query, entry, matching.tolerance, result.shift)
+  }
+
   found = best_shifted_pairing(query, entry, matching.tolerance, matching.max_shift)
   Comparison {
     score: cosine(found.agreement, query, entry),

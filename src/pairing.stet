@@ -5,6 +5,7 @@
 
 import ./distance { Distance, reach }
 import ./peak_list { PeakList }
+import ./rules { are_in_order, is_within_tolerance }
 
 // Indexes into the `peaks` of a query and of an entry.
 pub data Pair { query: Size, entry: Size }
@@ -27,6 +28,11 @@ pub fn best_pairing(
   shift: Distance,
   slack: F64 = 0.0,
 ) -> Pairing {
+  claim are_in_order(result.pairs) and identical(result.shift, shift)
+  claim if slack == 0.0 {
+    every pair in result.pairs { is_within_tolerance(pair, query, entry, tolerance, shift) }
+  }
+
   positions = entry.peaks.map(peak => shift.move(peak.position))
 
   // best[n] is the best chain between the query's peaks so far and the entry's first n. The list
@@ -34,6 +40,14 @@ pub fn best_pairing(
   var best: List<Chain> = [Chain {}]
   var links = List<Link>(), window = Window { start: 0, end: 0 }
   for i, peak in query.peaks {
+    invariant best.size > 0 and are_linked_in_order(links)
+    invariant every n in 0..best.size { ends_before(links, best[n].last_link, i, n) }
+    invariant if slack == 0.0 {
+      every link in links {
+        is_within_tolerance(link.pair, query, entry, tolerance, shift)
+      }
+    }
+
     if query.weights[i] == 0 { continue }
     width = reach(tolerance, peak.position) + slack
     window = find_partners(peak.position, positions, width, near: window.start)
@@ -42,6 +56,17 @@ pub fn best_pairing(
 
     // Going backward, each chain that's extended is still one without this query peak.
     for j in reverse window.start..window.end {
+      invariant best.size > window.end and are_linked_in_order(links)
+      invariant every n in 0..best.size {
+        ends_before(links, best[n].last_link, if n <= j { i } else { i + 1 }, n)
+      }
+
+      invariant if slack == 0.0 {
+        every link in links {
+          is_within_tolerance(link.pair, query, entry, tolerance, shift)
+        }
+      }
+
       if entry.weights[j] == 0 { continue }
       longer = Chain {
         agreement: best[j].agreement + query.weights[i] * entry.weights[j],
@@ -56,6 +81,8 @@ pub fn best_pairing(
     }
 
     for n in window.start + 1..best.size {
+      invariant every k in 0..best.size { ends_before(links, best[k].last_link, i + 1, k) }
+
       if best[n - 1].beats(best[n]) { best[n] = best[n - 1] }
     }
   }
@@ -69,8 +96,25 @@ fn Chain.beats(self, other: Chain) -> Bool {
 }
 
 fn Chain.pairs(self, links: [Link]) -> List<Pair> {
+  proved require are_linked_in_order(links)
+  claim are_in_order(result)
+  claim every pair in result {
+    any link in links { link.pair == pair }
+  }
+
   var pairs = List<Pair>(), next = @last_link
   while next is some(index) {
+    invariant every pair in pairs { ends_before(links, next, pair.query, pair.entry) }
+    invariant every pair in pairs {
+      any link in links { link.pair == pair }
+    }
+
+    invariant every later in 0..pairs.size {
+      every earlier in 0..later {
+        pairs[later].query < pairs[earlier].query and pairs[later].entry < pairs[earlier].entry
+      }
+    }
+
     pairs.push(links[index].pair)
     next = links[index].previous
   }
@@ -79,11 +123,28 @@ fn Chain.pairs(self, links: [Link]) -> List<Pair> {
   pairs
 }
 
+// Whether a chain uses only this many of the query's first peaks, and of the entry's.
+spec fn ends_before(links: [Link], last: Size?, query: Int, entry: Int) -> Bool {
+  index = last else return true
+  index < links.size and links[index].pair.query < query and links[index].pair.entry < entry
+}
+
+spec fn are_linked_in_order(links: [Link]) -> Bool {
+  every link in links {
+    ends_before(links, link.previous, link.pair.query, link.pair.entry)
+  }
+}
+
 // A run of an entry's peaks.
 data Window { start: Size, end: Size }
 
 // Finds the peaks that are within a width of a query's position, by walking from a nearby index.
 fn find_partners(position: F64, others: [F64], width: F64, near: Size) -> Window {
+  claim result.start <= result.end
+  claim every at in result.start..result.end {
+    at < others.size and (position - others[at]).abs() <= width
+  }
+
   var start = near
   while start > 0 and position - others[start - 1] <= width { start -= 1 }
   while start < others.size and position - others[start] > width { start += 1 }

@@ -7,6 +7,7 @@
 import ./distance { Distance, is_within, reach }
 import ./pairing { Pair, Pairing, best_pairing }
 import ./peak_list { PeakList }
+import ./rules { are_in_order, is_within_tolerance }
 
 // A shift at which a pair becomes possible and adds its agreement, or stops and takes it away.
 data Edge { shift: F64, change: Int }
@@ -21,6 +22,11 @@ pub fn best_shifted_pairing(
   tolerance: Distance,
   limit: Distance,
 ) -> Pairing {
+  claim are_in_order(result.pairs)
+  claim every pair in result.pairs {
+    is_within_tolerance(pair, query, entry, tolerance, result.shift)
+  }
+
   var best = best_pairing(query, entry, tolerance, limit.with_value(0.0))
   if limit.value() == 0.0 { return best }
 
@@ -29,6 +35,11 @@ pub fn best_shifted_pairing(
   var waiting = Heap.of(spans, is_more_promising), group_bounds = Map<Int, Int>()
   var least_shift = 0.0
   while waiting.pop(is_more_promising) is some(span) {
+    invariant are_in_order(best.pairs)
+    invariant every pair in best.pairs {
+      is_within_tolerance(pair, query, entry, tolerance, best.shift)
+    }
+
     if (span.bound, -span.least_shift()) <= (i128(best.agreement), -least_shift) { break }
 
     // Their own bounds usually rule out all but a few spans, but not where crowded peaks compete
@@ -137,6 +148,9 @@ fn centered_shift(
   tolerance: Distance,
   limit: Distance,
 ) -> Distance {
+  claim identical(result, found.shift)
+    or every pair in found.pairs { is_within_tolerance(pair, query, entry, tolerance, result) }
+
   var good = found.shift
   var bad = least_squares_shift(query, entry, found.pairs, limit) else return good
 
@@ -144,6 +158,9 @@ fn centered_shift(
   // the nearest that doesn't, where a formula could be rounded to the wrong side of the edge.
   var value = bad
   for _ in 0..bisections {
+    invariant identical(good, found.shift)
+      or every pair in found.pairs { is_within_tolerance(pair, query, entry, tolerance, good) }
+
     shift = limit.with_value(value)
     if value.abs() <= limit.value() and all_fit(query, entry, found.pairs, tolerance, shift) {
       if value == bad { return shift }

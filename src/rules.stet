@@ -1,0 +1,35 @@
+// The terms that the package's claims use. They're written from the spec, and call none of the code
+// that they judge.
+
+import ./distance { Distance }
+import ./pairing { Pair }
+import ./peak_list { PeakList }
+
+// No peak is in two pairs, and no two pairs cross.
+pub spec fn are_in_order(pairs: [Pair]) -> Bool {
+  every later in 0..pairs.size {
+    every earlier in 0..later {
+      pairs[earlier].query < pairs[later].query and pairs[earlier].entry < pairs[later].entry
+    }
+  }
+}
+
+pub spec fn is_within_tolerance(
+  pair: Pair,
+  query: PeakList,
+  entry: PeakList,
+  tolerance: Distance,
+  shift: Distance,
+) -> Bool {
+  ours = query.peaks.get(pair.query) else return false
+  theirs = entry.peaks.get(pair.entry) else return false
+  shifted = match shift {
+    :absolute(offset) => theirs.position + offset
+    :relative(fraction) => theirs.position * (1.0 + fraction)
+  }
+
+  match tolerance {
+    :absolute(width) => (ours.position - shifted).abs() <= width
+    :relative(fraction) => (ours.position - shifted).abs() <= fraction * ours.position.abs()
+  }
+}

@@ -1,13 +1,14 @@
 // Compares one query with one entry, and scores how well they agree.
 
-import ./distance { Distance }
+import ./distance { Distance, is_length }
 import ./pairing { Pair }
 import ./peak_list { PeakList }
-import ./rules { are_in_order, is_within_tolerance }
+import ./rules { is_fair_pairing }
 import ./shifting { best_shifted_pairing }
 
 // The rules for pairing peaks.
 pub type Matching { pub readonly tolerance: Distance, pub readonly max_shift: Distance }
+  claim is_length(@tolerance) and is_length(@max_shift)
 
 pub type BadMatching = tolerance | max_shift
 
@@ -32,8 +33,6 @@ pub fn Matching.new(tolerance: Distance, max_shift: Distance = :absolute(0.0)) -
   Matching { tolerance, max_shift }
 }
 
-fn is_length(length: Distance) -> Bool { length.value().is_finite() and length.value() >= 0.0 }
-
 pub data Comparison {
   // From 0, if no peaks pair, to 1, if they all do and their strengths are in proportion.
   score: F64,
@@ -44,10 +43,7 @@ pub data Comparison {
 }
 
 pub fn compare(query: PeakList, entry: PeakList, matching: Matching) -> Comparison {
-  claim are_in_order(result.pairs)
-  claim every pair in result.pairs {
-    is_within_tolerance(pair, query, entry, matching.tolerance, result.shift)
-  }
+  claim is_fair_pairing(result.pairs, result.shift, query, entry, matching)
 
   found = best_shifted_pairing(query, entry, matching.tolerance, matching.max_shift)
   Comparison {

@@ -10,6 +10,8 @@ pub fn Distance.value(self) -> F64 {
   }
 }
 
+pub fn is_length(length: Distance) -> Bool { length.value().is_finite() and length.value() >= 0.0 }
+
 // A distance of the same kind.
 internal fn Distance.with_value(self, value: F64) -> Distance {
   match self {

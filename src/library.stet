@@ -6,6 +6,7 @@ import ./comparison { Comparison, Matching, compare }
 import ./distance { Distance }
 import ./pairing { Pair }
 import ./peak_list { Peak, PeakList }
+import ./rules { is_fair_pairing }
 import ./subtraction { fitted_amount, share_removed, subtract }
 
 pub data Entry { label: Text, list: PeakList }
@@ -24,6 +25,12 @@ pub data Hit { label: Text, index: Size, score: F64, shift: Distance, pairs: Lis
 // Returns the entries that pair with any of the query's peaks, best first, or just the `top` few.
 // Those with equal scores stay in the order that they were added.
 pub fn Library.search(self, query: PeakList, matching: Matching, top: Size? = none) -> List<Hit> {
+  claim every hit in result {
+    @entries.get(hit.index) is some(entry)
+      and hit.label == entry.label
+      and is_fair_pairing(hit.pairs, hit.shift, query, entry.list, matching)
+  }
+
   var hits = List<Hit>()
   for index, entry in @entries {
     Comparison { score, shift, pairs } = compare(query, entry.list, matching)

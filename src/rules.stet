@@ -1,6 +1,7 @@
 // The terms that the package's claims use. They're written from the spec, and call none of the code
 // that they judge.
 
+import ./comparison { Matching }
 import ./distance { Distance }
 import ./pairing { Pair }
 import ./peak_list { PeakList }
@@ -31,5 +32,24 @@ pub spec fn is_within_tolerance(
   match tolerance {
     :absolute(width) => (ours.position - shifted).abs() <= width
     :relative(fraction) => (ours.position - shifted).abs() <= fraction * ours.position.abs()
+  }
+}
+
+pub spec fn is_allowed_shift(shift: Distance, limit: Distance) -> Bool {
+  match limit {
+    :absolute(most) => shift is :absolute(offset) and offset.abs() <= most
+    :relative(most) => shift is :relative(fraction) and fraction.abs() <= most
+  }
+}
+
+pub spec fn is_fair_pairing(
+  pairs: [Pair],
+  shift: Distance,
+  query: PeakList,
+  entry: PeakList,
+  matching: Matching,
+) -> Bool {
+  are_in_order(pairs) and is_allowed_shift(shift, matching.max_shift) and every pair in pairs {
+    is_within_tolerance(pair, query, entry, matching.tolerance, shift)
   }
 }

@@ -4,10 +4,10 @@
 // the allowed shifts into spans, in each of which the same pairs are possible, and trying one shift
 // from each span is as good as trying them all.
 
-import ./distance { Distance, is_within, reach }
+import ./distance { Distance, is_length, is_within, reach }
 import ./pairing { Pair, Pairing, best_pairing }
 import ./peak_list { PeakList }
-import ./rules { are_in_order, is_within_tolerance }
+import ./rules { are_in_order, is_allowed_shift, is_within_tolerance }
 
 // A shift at which a pair becomes possible and adds its agreement, or stops and takes it away.
 data Edge { shift: F64, change: Int }
@@ -22,7 +22,8 @@ pub fn best_shifted_pairing(
   tolerance: Distance,
   limit: Distance,
 ) -> Pairing {
-  claim are_in_order(result.pairs)
+  proved require is_length(tolerance), is_length(limit)
+  claim are_in_order(result.pairs) and is_allowed_shift(result.shift, limit)
   claim every pair in result.pairs {
     is_within_tolerance(pair, query, entry, tolerance, result.shift)
   }
@@ -35,7 +36,8 @@ pub fn best_shifted_pairing(
   var waiting = Heap.of(spans, is_more_promising), group_bounds = Map<Int, Int>()
   var least_shift = 0.0
   while waiting.pop(is_more_promising) is some(span) {
-    invariant are_in_order(best.pairs)
+    invariant are_in_order(best.pairs) and is_allowed_shift(best.shift, limit)
+    invariant every other in waiting.unordered() { other.is_inside(limit.value()) }
     invariant every pair in best.pairs {
       is_within_tolerance(pair, query, entry, tolerance, best.shift)
     }
@@ -53,7 +55,10 @@ pub fn best_shifted_pairing(
       if bound < best.agreement { continue }
     }
 
-    found = best_pairing(query, entry, tolerance, limit.with_value(halfway(span.low, span.high)))
+    shift = limit.with_value(halfway(span.low, span.high))
+    prove span.is_inside(limit.value())
+    prove is_allowed_shift(shift, limit)
+    found = best_pairing(query, entry, tolerance, shift)
     if (found.agreement, -span.least_shift()) > (best.agreement, -least_shift) {
       best = found
       least_shift = span.least_shift()
@@ -84,6 +89,8 @@ fn group_bound(
   best_pairing(query, entry, tolerance, middle, slack: movement + rounding).agreement
 }
 
+spec fn Span.is_inside(self, most: F64) -> Bool { @low.abs() <= most and @high.abs() <= most }
+
 fn Span.least_shift(self) -> F64 { max(max(@low, -@high), 0.0) }
 
 fn is_more_promising(a: Span, b: Span) -> Bool {
@@ -93,31 +100,30 @@ fn is_more_promising(a: Span, b: Span) -> Bool {
 // Returns two edges for each pair that some allowed shift makes possible, in order. Where edges
 // coincide, those that add come first, since an interval includes both of its ends.
 fn edges(query: PeakList, entry: PeakList, tolerance: Distance, limit: Distance) -> List<Edge> {
+  proved require is_length(tolerance), is_length(limit)
+  claim every edge in result { edge.shift.abs() <= limit.value() }
+
   most = limit.value()
   var found = List<Edge>()
   for i, peak in query.peaks {
+    invariant every edge in found { edge.shift.abs() <= most }
+
     width = reach(tolerance, peak.position)
     start = entry.peaks.partition_point(other => {
       peak.position - other.position - width > reach(limit, other.position)
     })
 
     for j in start..entry.peaks.size {
+      invariant every edge in found { edge.shift.abs() <= most }
+
       position = entry.peaks[j].position
       gap = peak.position - position
       if gap + width < -reach(limit, position) { break }
       agreement = query.weights[i] * entry.weights[j]
       if agreement == 0 { continue }
-
-      // A relative shift doesn't move a peak at 0, so one that's in reach is always in reach.
-      unit = limit.unit_at(position)
-      (a, b) = if unit == 0.0 {
-        (-most, most)
-      } else {
-        ((gap - width) / unit, (gap + width) / unit)
-      }
-
-      found.push(Edge { shift: min(a, b).clamp(-most, most), change: agreement })
-      found.push(Edge { shift: max(a, b).clamp(-most, most), change: -agreement })
+      (low, high) = shifts_that_close(gap, width, limit.unit_at(position), most)
+      found.push(Edge { shift: low, change: agreement })
+      found.push(Edge { shift: high, change: -agreement })
     }
   }
 
@@ -125,7 +131,23 @@ fn edges(query: PeakList, entry: PeakList, tolerance: Distance, limit: Distance)
   found
 }
 
+// The lowest and highest allowed shifts that bring a gap within a width, given that some shift
+// does.
+fn shifts_that_close(gap: F64, width: F64, unit: F64, most: F64) -> (F64, F64) {
+  proved require not gap.is_nan(), width.is_finite(), unit.is_finite(), most >= 0.0
+  claim result.0.abs() <= most and result.1.abs() <= most
+
+  // A relative shift doesn't move a peak at 0, so one that's in reach is always in reach.
+  if unit == 0.0 { return (-most, most) }
+  (a, b) = ((gap - width) / unit, (gap + width) / unit)
+  (min(a, b).clamp(-most, most), max(a, b).clamp(-most, most))
+}
+
 fn spans_between(sorted: [Edge]) -> List<Span> {
+  claim every most: F64 {
+    if sorted.all(edge => edge.shift.abs() <= most) { result.all(span => span.is_inside(most)) }
+  }
+
   var spans = List<Span>(), bound: i128 = 0
   for at in 1..sorted.size {
     (left, right) = (sorted[at - 1], sorted[at])
@@ -148,6 +170,7 @@ fn centered_shift(
   tolerance: Distance,
   limit: Distance,
 ) -> Distance {
+  claim if is_allowed_shift(found.shift, limit) { is_allowed_shift(result, limit) }
   claim identical(result, found.shift)
     or every pair in found.pairs { is_within_tolerance(pair, query, entry, tolerance, result) }
 
@@ -158,6 +181,7 @@ fn centered_shift(
   // the nearest that doesn't, where a formula could be rounded to the wrong side of the edge.
   var value = bad
   for _ in 0..bisections {
+    invariant if is_allowed_shift(found.shift, limit) { is_allowed_shift(good, limit) }
     invariant identical(good, found.shift)
       or every pair in found.pairs { is_within_tolerance(pair, query, entry, tolerance, good) }
 
@@ -207,4 +231,8 @@ fn least_squares_shift(query: PeakList, entry: PeakList, pairs: [Pair], kind: Di
 }
 
 // Halving first avoids an overflow, but among the tiniest floats it can round past either end.
-fn halfway(a: F64, b: F64) -> F64 { (a / 2.0 + b / 2.0).clamp(min(a, b), max(a, b)) }
+fn halfway(a: F64, b: F64) -> F64 {
+  claim if a.is_finite() and b.is_finite() { a <= result <= b or b <= result <= a }
+
+  (a / 2.0 + b / 2.0).clamp(min(a, b), max(a, b))
+}

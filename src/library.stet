@@ -6,7 +6,7 @@ import ./comparison { Comparison, Matching, compare }
 import ./distance { Distance }
 import ./pairing { Pair }
 import ./peak_list { Peak, PeakList }
-import ./rules { is_fair_pairing }
+import ./rules { is_fair_pairing, is_remainder_of }
 import ./subtraction { fitted_amount, share_removed, subtract }
 
 pub data Entry { label: Text, list: PeakList }

@@ -55,9 +55,19 @@ pub fn Library.explain(
   matching: Matching,
   thresholds: Thresholds = Thresholds {},
 ) -> Mixture fails CantExplain {
+  claim if succeeds {
+    every peak in result.unexplained {
+      any source in query.peaks {
+        peak.position == source.position and 0.0 < peak.strength <= source.strength
+      }
+    }
+  }
+
   if not thresholds.are_fractions() { fail :bad_threshold }
   var components = List<Component>(), left = query
   while components.size < (thresholds.max_components else @entries.size) {
+    invariant is_remainder_of(left.peaks, query.peaks)
+
     unused = @search(left, matching).filter(hit => components.all(used => used.index != hit.index))
     step = @first_good_step(unused, query, left, thresholds) else break
     components.push(step.component)
@@ -81,6 +91,8 @@ fn Library.first_good_step(
   before: PeakList,
   thresholds: Thresholds,
 ) -> Step? fails CantExplain {
+  claim if succeeds and result is some(step) { is_remainder_of(step.left.peaks, before.peaks) }
+
   for hit in hits {
     Hit { label, index, score, shift, pairs } = hit
     entry = @entries[index].list

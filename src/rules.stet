@@ -4,7 +4,7 @@
 import ./comparison { Matching }
 import ./distance { Distance }
 import ./pairing { Pair }
-import ./peak_list { PeakList }
+import ./peak_list { Peak, PeakList }
 
 // No peak is in two pairs, and no two pairs cross.
 pub spec fn are_in_order(pairs: [Pair]) -> Bool {
@@ -51,5 +51,13 @@ pub spec fn is_fair_pairing(
 ) -> Bool {
   are_in_order(pairs) and is_allowed_shift(shift, matching.max_shift) and every pair in pairs {
     is_within_tolerance(pair, query, entry, matching.tolerance, shift)
+  }
+}
+
+// Each peak is where it was, and is neither stronger than it was nor negative.
+pub spec fn is_remainder_of(after: [Peak], before: [Peak]) -> Bool {
+  after.size == before.size and every at in 0..after.size {
+    identical(after[at].position, before[at].position)
+      and 0.0 <= after[at].strength <= before[at].strength
   }
 }

@@ -2,6 +2,7 @@
 
 import ./pairing { Pair }
 import ./peak_list { Peak, PeakList, greatest_strength }
+import ./rules { is_remainder_of }
 
 // Returns the factor that takes the entry's strengths to the query's, which is a weighted median of
 // the pairs' ratios. A mean or a least-squares fit would be inflated by every peak that another
@@ -31,9 +32,12 @@ data Vote { ratio: F64, weight: Int }
 // Returns the query's peaks, with an amount of the entry taken from those that are paired.
 pub fn subtract(query: PeakList, entry: PeakList, pairs: [Pair], amount: F64) -> PeakList {
   require amount.is_finite(), amount > 0.0
+  claim is_remainder_of(result.peaks, query.peaks)
 
   var peaks = copy query.peaks
   for pair in pairs {
+    invariant is_remainder_of(peaks, query.peaks)
+
     taken = amount * entry.peaks[pair.entry].strength
     peaks[pair.query].strength = remainder(query.peaks[pair.query].strength, taken)
   }
@@ -46,6 +50,8 @@ pub fn subtract(query: PeakList, entry: PeakList, pairs: [Pair], amount: F64) ->
 const dust = 1e-9
 
 fn remainder(strength: F64, taken: F64) -> F64 {
+  claim if strength >= 0.0 and taken >= 0.0 { 0.0 <= result <= strength }
+
   left = strength - taken
   if left > strength * dust { left } else { 0.0 }
 }

@@ -81,6 +81,9 @@ fn Thresholds.are_fractions(self) -> Bool {
   [@min_score, @min_coverage, @min_share].all(minimum => 0.0 <= minimum <= 1.0)
 }
 
+// Allows for rounding, which would otherwise decide whether a value exactly at its minimum passes.
+fn meets(value: F64, minimum: F64) -> Bool { value >= minimum * (1.0 - 1e-6) }
+
 // A component, and what's left of the query once it's subtracted.
 data Step { component: Component, left: PeakList }
 
@@ -98,12 +101,13 @@ fn Library.first_good_step(
     entry = @entries[index].list
     coverage = F64(pairs.sum(pair => Int(entry.weights[pair.entry])))
       / F64(entry.weights.sum(weight => Int(weight)))
-    if score < thresholds.min_score or coverage < thresholds.min_coverage { continue }
+    if not meets(score, thresholds.min_score) { continue }
+    if not meets(coverage, thresholds.min_coverage) { continue }
     amount = fitted_amount(before, entry, pairs)
     if not (amount.is_finite() and amount > 0.0) { fail :amount_out_of_range(index) }
     left = subtract(before, entry, pairs, amount)
     share = share_removed(query, before, left)
-    if share < thresholds.min_share { continue }
+    if not meets(share, thresholds.min_share) { continue }
     component = Component { label, index, amount, score, coverage, share, shift, pairs }
     return Step { component, left }
   }

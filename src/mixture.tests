@@ -37,6 +37,21 @@ test "each threshold decides what's subtracted" {
   expect labels_found(Thresholds { max_components: 0 }).is_empty()
 }
 
+test "an entry with exactly half of its strength found is a good match" {
+  (a, b) = (F64(each(1..8)), F64(each(1..8)))
+  var library = Library.new()
+  library.add("half", PeakList.of([(1.0, a + b), (2.0, a), (3.0, b)]))
+  mixture = library.explain(PeakList.of([(1.0, 1.0)]), Matching.new(:absolute(0.0)))
+  expect mixture.components.size == 1
+}
+
+test "a component of exactly 1% is found at every scale" {
+  scale = F64(each(1..100)) / 7.0
+  library = library_of([[(1, 1)], [(2, 1)]])
+  query = PeakList.of([(1.0, 99.0 * scale), (2.0, scale)])
+  expect library.explain(query, Matching.new(:absolute(0.0))).components.size == 2
+}
+
 test "a threshold that isn't a fraction is refused" {
   bad = each(-0.1, 50.0, F64.nan())
   expect labels_found(Thresholds { min_score: bad }) fails :bad_threshold

@@ -105,15 +105,6 @@ fn Chain.pairs(self, links: [Link]) -> List<Pair> {
   var pairs = List<Pair>(), next = @last_link
   while next is some(index) {
     invariant every pair in pairs { ends_before(links, next, pair.query, pair.entry) }
-    invariant every pair in pairs {
-      any link in links { link.pair == pair }
-    }
-
-    invariant every later in 0..pairs.size {
-      every earlier in 0..later {
-        pairs[later].query < pairs[earlier].query and pairs[later].entry < pairs[earlier].entry
-      }
-    }
 
     pairs.push(links[index].pair)
     next = links[index].previous

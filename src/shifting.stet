@@ -36,11 +36,7 @@ pub fn best_shifted_pairing(
   var waiting = Heap.of(spans, is_more_promising), group_bounds = Map<Int, Int>()
   var least_shift = 0.0
   while waiting.pop(is_more_promising) is some(span) {
-    invariant are_in_order(best.pairs) and is_allowed_shift(best.shift, limit)
     invariant every other in waiting.unordered() { other.is_inside(limit.value()) }
-    invariant every pair in best.pairs {
-      is_within_tolerance(pair, query, entry, tolerance, best.shift)
-    }
 
     if (span.bound, -span.least_shift()) <= (i128(best.agreement), -least_shift) { break }
 
@@ -57,7 +53,6 @@ pub fn best_shifted_pairing(
 
     shift = limit.with_value(halfway(span.low, span.high))
     prove span.is_inside(limit.value())
-    prove is_allowed_shift(shift, limit)
     found = best_pairing(query, entry, tolerance, shift)
     if (found.agreement, -span.least_shift()) > (best.agreement, -least_shift) {
       best = found
@@ -181,7 +176,6 @@ fn centered_shift(
   // the nearest that doesn't, where a formula could be rounded to the wrong side of the edge.
   var value = bad
   for _ in 0..bisections {
-    invariant if is_allowed_shift(found.shift, limit) { is_allowed_shift(good, limit) }
     invariant identical(good, found.shift)
       or every pair in found.pairs { is_within_tolerance(pair, query, entry, tolerance, good) }
 

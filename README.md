@@ -72,7 +72,7 @@ A search of 10,000 entries of 40 peaks took about 15 ms, or 100 ms with a `max_s
 ## What's proved
 
 For every call that returns, in floating-point arithmetic (src/rules.stet has the terms):
-- In a comparison or a search's hit, no peak is paired twice, and no pairs cross.
+- In a comparison or a search's hit, no peak is paired twice, and the pairs follow the order of both lists.
 - Each of those pairs is within tolerance at the reported shift, and that shift is within `max_shift`.
 - Subtraction never leaves a negative strength. Each unexplained peak is at the position of one of the query's, with a strength that's above 0 and no more than that peak's.
 - `PeakList.new` accepts peaks exactly when all their numbers are finite and no strength is negative.
@@ -82,6 +82,6 @@ For every call that returns, in floating-point arithmetic (src/rules.stet has th
 - That the pairing and the shift are the best ones, and that scores and rankings are right. These are compared with a model that tries every pairing of small lists.
 - That scaling a query leaves its scores unchanged, in `compare`, `search` and `explain`, for factors from 1e-300 to 1e300.
 - That `explain` finds the right components and amounts, and reports all that they leave.
-- That a bad tolerance, `max_shift` or threshold is refused.
+- That a list keeps all its peaks and sorts them, and that a bad tolerance, `max_shift` or threshold is refused.
 
 Indexes and integer overflow are checked at run time, wherever the compiler hasn't ruled them out.

@@ -1,6 +1,6 @@
 // Compares one query with one entry, and scores how well they agree.
 
-import ./distance { Distance, is_length }
+import ./distance { Distance, is_length, is_shift_limit }
 import ./pairing { Pair }
 import ./peak_list { PeakList }
 import ./rules { is_fair_pairing }
@@ -8,7 +8,7 @@ import ./shifting { best_shifted_pairing }
 
 // The rules for pairing peaks.
 pub type Matching { pub readonly tolerance: Distance, pub readonly max_shift: Distance }
-  claim is_length(@tolerance) and is_length(@max_shift)
+  claim is_length(@tolerance) and is_shift_limit(@max_shift)
 
 pub type BadMatching = tolerance | max_shift
 
@@ -25,11 +25,16 @@ pub BadMatching is Shown {
 // shifted together, by up to `max_shift` in either direction.
 pub fn Matching.new(tolerance: Distance, max_shift: Distance = :absolute(0.0)) -> Matching
     fails BadMatching {
-  if not is_length(tolerance) { fail :tolerance }
-  if not is_length(max_shift) { fail :max_shift }
+  spec too_far = if max_shift is :relative(_) { 1.0 } else { F64.infinity() }
 
-  // A relative shift of -1 would put every peak at 0, and a lower one would reverse their order.
-  if max_shift is :relative(fraction) and fraction >= 1.0 { fail :max_shift }
+  claim succeeds
+    == (0.0 <= tolerance.value() < F64.infinity() and 0.0 <= max_shift.value() < too_far)
+  claim if succeeds {
+    identical(result.tolerance, tolerance) and identical(result.max_shift, max_shift)
+  }
+
+  if not is_length(tolerance) { fail :tolerance }
+  if not is_shift_limit(max_shift) { fail :max_shift }
   Matching { tolerance, max_shift }
 }
 

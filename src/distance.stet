@@ -12,6 +12,11 @@ pub fn Distance.value(self) -> F64 {
 
 pub fn is_length(length: Distance) -> Bool { length.value().is_finite() and length.value() >= 0.0 }
 
+// A relative shift of -1 would put every peak at 0, and a lower one would reverse their order.
+pub fn is_shift_limit(limit: Distance) -> Bool {
+  is_length(limit) and (limit is :absolute(_) or limit.value() < 1.0)
+}
+
 // A distance of the same kind.
 internal fn Distance.with_value(self, value: F64) -> Distance {
   match self {

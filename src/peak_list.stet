@@ -1,5 +1,7 @@
 // A measurement's peaks, checked and put in order once so that it can be compared many times.
 
+import ./rules { are_by_position }
+
 pub data Peak { position: F64, strength: F64 }
 
 // Each case holds the peak's index in the list that the caller gave.
@@ -22,19 +24,22 @@ const unit_length = 1 << 30
 pub type Weight = Int where 0 <= it <= unit_length
 
 pub type PeakList {
-  // In order of position.
   pub readonly peaks: List<Peak>,
   internal readonly weights: List<Weight>,
   // The sum of the weights' squares, which their rounding makes differ a little from list to list.
   internal readonly squared_length: Int,
 } where weights.size == peaks.size
   claim every peak in @peaks { peak.position.is_finite() and is_strength(peak.strength) }
+  claim are_by_position(@peaks)
+  claim every at, peak in @peaks { (@weights[at] > 0) == (peak.strength > 0.0) }
 
 // Takes peaks in any order. One of strength 0 keeps its place in the list, but is never paired.
 pub fn PeakList.new(peaks: [Peak]) -> PeakList fails BadPeak {
   claim succeeds == peaks.all(peak => {
     peak.position.is_finite() and peak.strength.is_finite() and peak.strength >= 0.0
   })
+
+  claim if succeeds { is_permutation(result.peaks, peaks) }
 
   for index, peak in peaks {
     if not peak.position.is_finite() { fail :position(index) }
@@ -44,9 +49,10 @@ pub fn PeakList.new(peaks: [Peak]) -> PeakList fails BadPeak {
   PeakList.of_checked(peaks.sorted_by(peak => (peak.position, peak.strength)))
 }
 
-// For peaks that are already valid and in order of position.
 internal fn PeakList.of_checked(take sorted: List<Peak>) -> PeakList {
   proved require every peak in sorted { peak.position.is_finite() and is_strength(peak.strength) }
+  proved require are_by_position(sorted)
+  claim identical(result.peaks, sorted)
 
   weights = weights_of(sorted)
   squared_length = weights.sum(weight => weight * weight)
@@ -66,6 +72,10 @@ pub fn greatest_strength(peaks: [Peak]) -> F64 {
 }
 
 fn weights_of(peaks: [Peak]) -> List<Weight> {
+  proved require every peak in peaks { is_strength(peak.strength) }
+  claim result.size == peaks.size
+  claim every at, peak in peaks { (result[at] > 0) == (peak.strength > 0.0) }
+
   // Dividing by the strongest first keeps the squares from overflowing, or all vanishing.
   strongest = greatest_strength(peaks)
   if strongest == 0.0 { return List.filled(peaks.size, Weight(0)) }

@@ -6,6 +6,12 @@ import ./distance { Distance }
 import ./pairing { Pair }
 import ./peak_list { Peak, PeakList }
 
+pub spec fn are_by_position(peaks: [Peak]) -> Bool {
+  every later in 0..peaks.size {
+    every earlier in 0..later { peaks[earlier].position <= peaks[later].position }
+  }
+}
+
 // No peak is in two pairs, and no two pairs cross.
 pub spec fn are_in_order(pairs: [Pair]) -> Bool {
   every later in 0..pairs.size {

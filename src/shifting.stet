@@ -4,7 +4,7 @@
 // the allowed shifts into spans, in each of which the same pairs are possible, and trying one shift
 // from each span is as good as trying them all.
 
-import ./distance { Distance, is_length, is_within, reach }
+import ./distance { Distance, is_length, is_shift_limit, is_within, reach }
 import ./pairing { Pair, Pairing, best_pairing }
 import ./peak_list { PeakList }
 import ./rules { are_in_order, is_allowed_shift, is_within_tolerance }
@@ -22,7 +22,7 @@ pub fn best_shifted_pairing(
   tolerance: Distance,
   limit: Distance,
 ) -> Pairing {
-  proved require is_length(tolerance), is_length(limit)
+  proved require is_length(tolerance), is_shift_limit(limit)
   claim are_in_order(result.pairs) and is_allowed_shift(result.shift, limit)
   claim every pair in result.pairs {
     is_within_tolerance(pair, query, entry, tolerance, result.shift)
@@ -95,7 +95,7 @@ fn is_more_promising(a: Span, b: Span) -> Bool {
 // Returns two edges for each pair that some allowed shift makes possible, in order. Where edges
 // coincide, those that add come first, since an interval includes both of its ends.
 fn edges(query: PeakList, entry: PeakList, tolerance: Distance, limit: Distance) -> List<Edge> {
-  proved require is_length(tolerance), is_length(limit)
+  proved require is_length(tolerance), is_shift_limit(limit)
   claim every edge in result { edge.shift.abs() <= limit.value() }
 
   most = limit.value()

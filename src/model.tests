@@ -62,6 +62,10 @@ pub fn all_pairings(query: PeakList, entry: PeakList, tolerance: Distance) -> Li
 // The score of a pairing, from the strengths themselves.
 pub fn plain_score(query: PeakList, entry: PeakList, pairs: [Pair]) -> F64 {
   dot = pairs.sum(pair => query.peaks[pair.query].strength * entry.peaks[pair.entry].strength)
+  as_cosine(dot, query, entry)
+}
+
+fn as_cosine(dot: F64, query: PeakList, entry: PeakList) -> F64 {
   if dot == 0.0 { 0.0 } else { dot / length(query) / length(entry) }
 }
 
@@ -71,6 +75,51 @@ pub fn best_score(query: PeakList, entry: PeakList, tolerance: Distance) -> F64 
   scores = all_pairings(query, entry, tolerance).map(pairs => plain_score(query, entry, pairs))
   scores.max_by(score => score) else panic("the empty pairing is always there")
 }
+
+// The same as `best_score` at a shift, for lists that have too many pairings to try. `scores[i][j]`
+// is the best for the query's first i peaks and the entry's first j.
+pub fn tabled_score(query: PeakList, entry: PeakList, tolerance: Distance, shift: Distance) -> F64 {
+  var scores = List.filled(query.peaks.size + 1, List.filled(entry.peaks.size + 1, 0.0))
+  for i, a in query.peaks {
+    for j, b in entry.peaks {
+      can_pair = is_close(tolerance, a.position, moved(b.position, shift))
+      paired = if can_pair { scores[i][j] + a.strength * b.strength } else { 0.0 }
+      scores[i + 1][j + 1] = max(paired, max(scores[i][j + 1], scores[i + 1][j]))
+    }
+  }
+
+  as_cosine(scores[query.peaks.size][entry.peaks.size], query, entry)
+}
+
+// No shift, and the allowed ones just to each side of where two peaks come into tolerance or leave
+// it. So each range in which a pairing holds has one next to its least shift, unless the range is
+// narrower than the nudge.
+pub fn telling_shifts(
+  query: PeakList,
+  entry: PeakList,
+  tolerance: Distance,
+  limit: Distance,
+) -> List<Distance> {
+  var values: List<F64> = [0.0]
+  for a in query.peaks {
+    width = tolerance.value() * if tolerance is :relative(_) { a.position.abs() } else { 1.0 }
+    for b in entry.peaks {
+      for target in [a.position - width, a.position + width] {
+        value = if limit is :relative(_) { target / b.position - 1.0 } else { target - b.position }
+        values.extend([value - nudge, value + nudge])
+      }
+    }
+  }
+
+  values.retain(value => value.abs() <= limit.value())
+  values.map(value => if limit is :relative(_) {
+    Distance.relative(value)
+  } else {
+    :absolute(value)
+  })
+}
+
+const nudge = 1e-12
 
 // How far a short list's score may be from the exact cosine, since weights are rounded to 2^-30.
 pub const rounding = 3e-9
@@ -85,4 +134,15 @@ pub fn library_of(sketches: [Sketch]) -> Library {
   var library = Library.new()
   for index, sketch in sketches { library.add("entry {index}", drawn(sketch)) }
   library
+}
+
+test "the model for long lists agrees with trying every pairing" (
+  a: Sketch,
+  b: Sketch,
+  width: Width,
+  offset: Width,
+) {
+  (query, entry, tolerance, shift) = (drawn(a), drawn(b), width.distance(), offset.shift_limit())
+  expect tabled_score(query, entry, tolerance, shift)
+    == best_score(query, shifted(entry, shift), tolerance)
 }

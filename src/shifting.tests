@@ -2,6 +2,7 @@ import random
 import ./comparison { Matching, compare }
 import ./model {
   Sketch, Width, all_pairings, best_score, drawn, is_close, moved, plain_score, rounding, shifted,
+  tabled_score, telling_shifts,
 }
 
 fn at(positions: [F64]) -> PeakList { PeakList.of(positions.map(position => (position, 1.0))) }
@@ -88,6 +89,55 @@ test "in crowded lists, the bounds never rule out the best span" (
 
 fn crowded_list(edit rng: random.Rng) -> PeakList {
   PeakList.of(List.filled_by(15, _ => (rng.float() * 30.0 - 10.0, rng.float())))
+}
+
+test "no shift of a long list scores better" (seed: u32, width: Width, most: Width) {
+  var rng = random.new(seed)
+  query = long_list(edit rng, has_ties: false)
+  entry = long_list(edit rng, has_ties: false)
+  (tolerance, limit) = (narrowed(width, edit rng), most.shift_limit())
+  found = compare(query, entry, Matching.new(tolerance, limit))
+  expect found.score.is_near(plain_score(query, entry, found.pairs), rounding)
+  for shift in telling_shifts(query, entry, tolerance, limit) {
+    expect tabled_score(query, entry, tolerance, shift) <= found.score + rounding
+  }
+}
+
+test "of a long list's best pairings, the one that needs the least shift wins" (
+  seed: u32,
+  width: Width,
+  most: Width,
+) {
+  // With no tolerance a pairing holds at one exact shift, and rounding decides who can find it.
+  if width.steps == 0 { return }
+  var rng = random.new(seed)
+  query = long_list(edit rng, has_ties: true)
+  entry = long_list(edit rng, has_ties: true)
+  (tolerance, limit) = (narrowed(width, edit rng), most.shift_limit())
+  found = compare(query, entry, Matching.new(tolerance, limit))
+  least = telling_shifts(query, entry, tolerance, limit).min_by(shift => {
+    (-tabled_score(query, entry, tolerance, shift), shift.value().abs())
+  }) else panic("no shift at all is always allowed")
+
+  expect found.score.is_near(tabled_score(query, entry, tolerance, least), rounding)
+  for pair in found.pairs {
+    position = moved(entry.peaks[pair.entry].position, least)
+    expect is_close(tolerance, query.peaks[pair.query].position, position)
+  }
+}
+
+// From 7 to 20 peaks, on both sides of 0.
+fn long_list(edit rng: random.Rng, has_ties: Bool) -> PeakList {
+  size = 7 + rng.below(14)
+  PeakList.of(List.filled_by(size, _ => {
+    (rng.float() * 30.0 - 10.0, if has_ties { 1.0 } else { rng.float() })
+  }))
+}
+
+// From far less than the gaps in a long list to wider than all of it.
+fn narrowed(width: Width, edit rng: random.Rng) -> Distance {
+  value = width.distance().value() / F64(1 << rng.below(8))
+  if width.is_relative { :relative(value) } else { :absolute(value) }
 }
 
 table Extreme | size: F64 {

@@ -1,3 +1,6 @@
+import ./mixture_model {
+  Blend, blend, candidate, drawn_thresholds, is_good, subtracted, whole_strength,
+}
 import ./model { Scale, Sketch, Width, drawn, is_close, library_of, moved, rounding }
 
 // The first two share the peak at 30.
@@ -90,6 +93,72 @@ test "an amount that no float can hold is a failure" {
     PeakList.of([(1.0, ours)]),
     Matching.new(:absolute(0.0)),
   ) fails :amount_out_of_range(3)
+}
+
+// Follows the steps of `explain`, and at each has the model list the good matches.
+fn expect_best_steps(
+  library: Library,
+  query: PeakList,
+  matching: Matching,
+  thresholds: Thresholds,
+) {
+  mixture = library.explain(query, matching, thresholds)
+  var left = query, unused = List.filled_by(library.entries.size, index => Size(index))
+  for step in 0..=mixture.components.size {
+    good = unused
+      .filter_map(index => candidate(library, index, query, left, matching))
+      .filter(other => is_good(other, thresholds))
+    should_stop = good.is_empty() or thresholds.max_components == step
+    expect should_stop == (step == mixture.components.size)
+    found = mixture.components.get(step) else break
+    expect good.any(other => is_same_match(found, other))
+    expect good.all(other => other.score <= found.score + rounding)
+
+    // Rounding decides which scores are equal, and then the earlier entry wins.
+    for other in good {
+      score = compare(left, library.entries[other.index].list, matching).score
+      expect (-found.score, found.index) <= (-score, other.index)
+    }
+
+    left = subtracted(left, library.entries[found.index].list, found.pairs, found.amount)
+    unused.retain(index => index != found.index)
+  }
+
+  expect mixture.unexplained == left.peaks.filter(peak => peak.strength > 0.0)
+}
+
+fn is_same_match(a: Component, b: Component) -> Bool {
+  (a.index, a.label, a.amount, a.shift, a.pairs) == (b.index, b.label, b.amount, b.shift, b.pairs)
+    and a.score.is_near(b.score, rounding)
+    and a.coverage.is_near(b.coverage, rounding)
+    and a.share.is_near(b.share, 1e-12)
+}
+
+test "each step takes the best good match, until there's none" (
+  entries: List<Sketch>,
+  sketch: Sketch,
+  width: Width,
+  limit: Width,
+  seed: u32,
+) {
+  matching = Matching.new(width.distance(), limit.shift_limit())
+  expect_best_steps(library_of(entries), drawn(sketch), matching, drawn_thresholds(seed))
+}
+
+test "each step takes the best good match from a true mixture" (
+  seeds: (u32, u32),
+  width: Width,
+  limit: Width,
+) {
+  Blend { library, query } = blend(seeds.0, whole_strength)
+  for matching in [
+    Matching.new(:absolute(0.0)),
+    Matching.new(width.distance(), limit.shift_limit()),
+  ] {
+    for thresholds in [Thresholds {}, drawn_thresholds(seeds.1)] {
+      expect_best_steps(library, query, matching, thresholds)
+    }
+  }
 }
 
 const anything = Thresholds { min_score: 0.0, min_coverage: 0.0, min_share: 0.0 }

@@ -13,21 +13,23 @@ pub fn fitted_amount(query: PeakList, entry: PeakList, pairs: [Pair]) -> F64 {
   // Strong peaks are measured better. The square root keeps one from outvoting all the others.
   var votes = pairs.map(pair => Vote {
     ratio: query.peaks[pair.query].strength / entry.peaks[pair.entry].strength,
-    weight: entry.weights[pair.entry].isqrt(),
+    weight: entry.peaks[pair.entry].strength.sqrt(),
   })
 
   votes.sort_by(vote => vote.ratio)
-  total = votes.sum(vote => vote.weight)
-  var counted = 0
+
+  // This is just under half, so that rounding can't give a tie to the higher ratio.
+  half = votes.sum(vote => vote.weight) / 2.0 * (1.0 - 1e-12)
+  var counted = 0.0
   for vote in votes[..votes.size - 1] {
     counted += vote.weight
-    if 2 * counted >= total { return vote.ratio }
+    if counted >= half { return vote.ratio }
   }
 
   votes[votes.size - 1].ratio
 }
 
-data Vote { ratio: F64, weight: Int }
+data Vote { ratio: F64, weight: F64 }
 
 // Returns the query's peaks, with an amount of the entry taken from those that are paired.
 pub fn subtract(query: PeakList, entry: PeakList, pairs: [Pair], amount: F64) -> PeakList {

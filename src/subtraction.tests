@@ -15,6 +15,13 @@ test "a peak that something else adds to doesn't inflate the amount" {
   expect amount_of([1.0, 1.0], query: [9.0, 2.0]) == 2.0
 }
 
+test "a tie between one strong peak and several weak ones goes to the lower ratio" {
+  unit = F64(each(1..50)) / 7.0
+  expect amount_of([unit, unit, 4.0 * unit], query: [4.0, 4.0, 19.0]) == 4.0 / unit
+  expect amount_of([unit, unit, 4.0 * unit], query: [7.0, 7.0, 16.0]) == 4.0 / unit
+  expect amount_of([unit, unit, unit, 9.0 * unit], query: [4.0, 4.0, 4.0, 99.0]) == 4.0 / unit
+}
+
 test "faint peaks don't outvote a strong one" {
   expect amount_of([100.0, 1.0, 1.0], query: [200.0, 0.5, 0.7]) == 2.0
   expect amount_of([100.0], query: [200.0]) == 2.0

@@ -5,6 +5,7 @@
 - **What is a relative tolerance relative to?** Taken as the query peak's position, so that it's as wide for every entry and every shift.
 - **Is a "common shift" added or multiplied, and who finds it?** The caller chooses the kind and a limit, since calibration adds to positions and a machine's speed multiplies them. The package finds the shift. It's common to the peaks of one entry, so a mixture's components may each have their own.
 - **What is a "good match" to subtract?** One that passes three limits that the caller can change: on its score, on how much of the entry was found, and on how much of the query it explains.
+- **How much is "up to rounding" in a mixture?** A component is scored against what's left, so where that's a tiny part of the query, the rounding of the query's strengths counts for more. Rounding can also settle a near tie either way, and then the later components differ. Both are taken as allowed.
 
 ## Rules that must always hold
 1. In one comparison, no peak is paired twice, and pairs never cross.
@@ -23,5 +24,5 @@
 - A peak of strength 0 is accepted, but is never paired or reported as unexplained. An empty list scores 0.
 - A component's amount is the median of its pairs' ratios, weighted by the square roots of the entry's strengths, so that a shared peak doesn't inflate it. In a tie, it's the lower ratio.
 - A peak that one component has used up counts as missing for the later ones.
-- A subtraction that would leave a billionth of a peak or less removes it.
+- A subtraction removes a peak if it would leave at most a billionth of it, or at most 1e-13 of the query's strongest peak.
 - A value within a millionth part of its threshold meets it, so that rounding doesn't turn away one that's exactly there.

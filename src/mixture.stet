@@ -99,13 +99,12 @@ fn Library.first_good_step(
   for hit in hits {
     Hit { label, index, score, shift, pairs } = hit
     entry = @entries[index].list
-    coverage = F64(pairs.sum(pair => Int(entry.weights[pair.entry])))
-      / F64(entry.weights.sum(weight => Int(weight)))
     if not meets(score, thresholds.min_score) { continue }
+    coverage = entry.fraction_in(pairs.map(pair => entry.peaks[pair.entry]))
     if not meets(coverage, thresholds.min_coverage) { continue }
     amount = fitted_amount(before, entry, pairs)
     if not (amount.is_finite() and amount > 0.0) { fail :amount_out_of_range(index) }
-    left = subtract(before, entry, pairs, amount)
+    left = subtract(query, before, entry, pairs, amount)
     share = share_removed(query, before, left)
     if not meets(share, thresholds.min_share) { continue }
     component = Component { label, index, amount, score, coverage, share, shift, pairs }

@@ -1,5 +1,6 @@
 import ./mixture_model {
-  Blend, blend, candidate, drawn_thresholds, is_good, subtracted, whole_strength,
+  Blend, anything, blend, candidate, delicate_strength, drawn_thresholds, is_good, subtracted,
+  whole_strength,
 }
 import ./model { Scale, Sketch, Width, drawn, is_close, library_of, moved, rounding }
 
@@ -48,11 +49,34 @@ test "an entry with exactly half of its strength found is a good match" {
   expect mixture.components.size == 1
 }
 
+test "faint peaks that are missing count only for their strength" {
+  var library = Library.new()
+  library.add(
+    "tail",
+    PeakList.of(List.filled_by(2000, at => (F64(at), if at == 0 { 1.0 } else { 1e-30 }))),
+  )
+  mixture = library.explain(PeakList.of([(0.0, 1.0)]), Matching.new(:absolute(0.0)), Thresholds {
+    min_coverage: 1.0,
+  })
+
+  expect mixture.components.map(found => found.coverage) == [1.0]
+}
+
 test "a component of exactly 1% is found at every scale" {
   scale = F64(each(1..100)) / 7.0
   library = library_of([[(1, 1)], [(2, 1)]])
   query = PeakList.of([(1.0, 99.0 * scale), (2.0, scale)])
   expect library.explain(query, Matching.new(:absolute(0.0))).components.size == 2
+}
+
+test "a trace that shares a peak with a strong component leaves nothing at any scale" {
+  scale = F64(each(1..100)) / 7.0
+  faint = each(1e-4, 1e-7, 1e-8)
+  library = library_of([[(1, 1), (2, 1), (3, 1)], [(3, 1), (4, 1)]])
+  query =
+    PeakList.of([(1.0, scale), (2.0, scale), (3.0, (1.0 + faint) * scale), (4.0, faint * scale)])
+  mixture = library.explain(query, Matching.new(:absolute(0.0)), Thresholds { min_share: 1e-9 })
+  expect mixture.components.size == 2 and mixture.unexplained.is_empty()
 }
 
 test "a threshold that isn't a fraction is refused" {
@@ -120,7 +144,7 @@ fn expect_best_steps(
       expect (-found.score, found.index) <= (-score, other.index)
     }
 
-    left = subtracted(left, library.entries[found.index].list, found.pairs, found.amount)
+    left = subtracted(query, left, library.entries[found.index].list, found.pairs, found.amount)
     unused.retain(index => index != found.index)
   }
 
@@ -130,7 +154,7 @@ fn expect_best_steps(
 fn is_same_match(a: Component, b: Component) -> Bool {
   (a.index, a.label, a.amount, a.shift, a.pairs) == (b.index, b.label, b.amount, b.shift, b.pairs)
     and a.score.is_near(b.score, rounding)
-    and a.coverage.is_near(b.coverage, rounding)
+    and a.coverage.is_near(b.coverage, 1e-12)
     and a.share.is_near(b.share, 1e-12)
 }
 
@@ -161,7 +185,15 @@ test "each step takes the best good match from a true mixture" (
   }
 }
 
-const anything = Thresholds { min_score: 0.0, min_coverage: 0.0, min_share: 0.0 }
+test "each step takes the best match among faint peaks and near ties" (
+  seed: u32,
+  width: Width,
+  limit: Width,
+) {
+  Blend { library, query } = blend(seed, delicate_strength)
+  expect_best_steps(library, query, Matching.new(:absolute(0.0)), anything)
+  expect_best_steps(library, query, Matching.new(width.distance(), limit.shift_limit()), anything)
+}
 
 test "subtracting the components by hand leaves the unexplained peaks" (
   entries: List<Sketch>,

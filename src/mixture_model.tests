@@ -37,6 +37,17 @@ pub fn blend(seed: u32, strength: fn(edit Rng) -> F64) -> Blend {
 
 pub fn whole_strength(edit rng: Rng) -> F64 { F64(1 + rng.below(5)) }
 
+// A small whole number, which may be made up to 10^15 times fainter, or be off by as little.
+pub fn delicate_strength(edit rng: Rng) -> F64 {
+  faintness = if rng.chance(0.3) { small_fraction(edit rng) } else { 1.0 }
+  offset = if rng.chance(0.3) { small_fraction(edit rng) } else { 0.0 }
+  F64(1 + rng.below(3)) * (1.0 + offset) * faintness
+}
+
+fn small_fraction(edit rng: Rng) -> F64 { F64(10.0).pow(-15.0 * rng.float()) }
+
+pub const anything = Thresholds { min_score: 0.0, min_coverage: 0.0, min_share: 0.0 }
+
 // Low minimums are likelier, since three high ones leave nothing to find.
 pub fn drawn_thresholds(seed: u32) -> Thresholds {
   var rng = random.new(seed)
@@ -61,7 +72,7 @@ pub fn candidate(
   found = compare(left, entry, matching)
   if found.pairs.is_empty() { return none }
   amount = median_ratio(left, entry, found.pairs)
-  after = subtracted(left, entry, found.pairs, amount)
+  after = subtracted(query, left, entry, found.pairs, amount)
   removed =
     found.pairs.sum(pair => left.peaks[pair.query].strength - after.peaks[pair.query].strength)
   Component {
@@ -82,12 +93,20 @@ pub fn is_good(found: Component, thresholds: Thresholds) -> Bool {
     and found.share >= thresholds.min_share * 0.999_999
 }
 
-pub fn subtracted(left: PeakList, entry: PeakList, pairs: [Pair], amount: F64) -> PeakList {
+pub fn subtracted(
+  query: PeakList,
+  left: PeakList,
+  entry: PeakList,
+  pairs: [Pair],
+  amount: F64,
+) -> PeakList {
   var peaks = copy left.peaks
   for pair in pairs {
     edit peak = peaks[pair.query]
     rest = peak.strength - amount * entry.peaks[pair.entry].strength
-    peak.strength = if rest <= peak.strength * 1e-9 { 0.0 } else { rest }
+    is_dust =
+      rest <= peak.strength * 1e-9 or query.peaks.any(other => rest <= other.strength * 1e-13)
+    peak.strength = if is_dust { 0.0 } else { rest }
   }
 
   // Sorting again could swap two peaks at one position.

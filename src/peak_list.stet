@@ -71,6 +71,13 @@ pub fn greatest_strength(peaks: [Peak]) -> F64 {
   peaks.max_by(peak => peak.strength)?.strength else 0.0
 }
 
+// What fraction of the list's total strength some peaks have.
+internal fn PeakList.fraction_in(self, some_peaks: [Peak]) -> F64 {
+  // Dividing by the strongest keeps the sums from overflowing.
+  strongest = greatest_strength(@peaks)
+  some_peaks.sum(peak => peak.strength / strongest) / @peaks.sum(peak => peak.strength / strongest)
+}
+
 fn weights_of(peaks: [Peak]) -> List<Weight> {
   proved require every peak in peaks { is_strength(peak.strength) }
   claim result.size == peaks.size

@@ -31,17 +31,25 @@ pub fn fitted_amount(query: PeakList, entry: PeakList, pairs: [Pair]) -> F64 {
 
 data Vote { ratio: F64, weight: F64 }
 
-// Returns the query's peaks, with an amount of the entry taken from those that are paired.
-pub fn subtract(query: PeakList, entry: PeakList, pairs: [Pair], amount: F64) -> PeakList {
+// Takes an amount of the entry from the paired peaks of `before`, which is what's left of the
+// query.
+pub fn subtract(
+  query: PeakList,
+  before: PeakList,
+  entry: PeakList,
+  pairs: [Pair],
+  amount: F64,
+) -> PeakList {
   require amount.is_finite(), amount > 0.0
-  claim is_remainder_of(result.peaks, query.peaks)
+  claim is_remainder_of(result.peaks, before.peaks)
 
-  var peaks = copy query.peaks
+  strongest = greatest_strength(query.peaks)
+  var peaks = copy before.peaks
   for pair in pairs {
-    invariant is_remainder_of(peaks, query.peaks)
+    invariant is_remainder_of(peaks, before.peaks)
 
     taken = amount * entry.peaks[pair.entry].strength
-    peaks[pair.query].strength = remainder(query.peaks[pair.query].strength, taken)
+    peaks[pair.query].strength = remainder(before.peaks[pair.query].strength, taken, strongest)
   }
 
   PeakList.of_checked(peaks)
@@ -51,11 +59,15 @@ pub fn subtract(query: PeakList, entry: PeakList, pairs: [Pair], amount: F64) ->
 // unexplained peaks, and which ones would depend on the query's scale.
 const dust = 1e-9
 
-fn remainder(strength: F64, taken: F64) -> F64 {
+// So is less than this fraction of the query's strongest peak. A faint remainder of a strong peak
+// has all of that peak's rounding error, and an amount that's fitted to it passes the error on.
+const inherited_dust = 1e-13
+
+fn remainder(strength: F64, taken: F64, strongest: F64) -> F64 {
   claim if strength >= 0.0 and taken >= 0.0 { 0.0 <= result <= strength }
 
   left = strength - taken
-  if left > strength * dust { left } else { 0.0 }
+  if left > strength * dust and left > strongest * inherited_dust { left } else { 0.0 }
 }
 
 // The fraction of a query's total strength that went between two stages of subtracting from it.

@@ -29,20 +29,26 @@ test "faint peaks don't outvote a strong one" {
 
 test "subtraction stops at 0, and leaves unpaired peaks alone" {
   query = with_strengths([5.0, 1.0, 2.0])
-  left = subtract(query, with_strengths([1.0, 1.0, 1.0]), first_pairs(2), 3.0)
+  left = subtract(query, query, with_strengths([1.0, 1.0, 1.0]), first_pairs(2), 3.0)
   expect left.peaks == with_strengths([2.0, 0.0, 2.0]).peaks
   expect share_removed(query, query, left).is_near(0.5, 1e-15)
 }
 
 test "rounding error isn't left behind as a peak, but a faint remainder is" {
   query = with_strengths([0.1 + 0.2, 0.3000003])
-  left = subtract(query, with_strengths([1.0, 1.0]), first_pairs(2), 0.3)
+  left = subtract(query, query, with_strengths([1.0, 1.0]), first_pairs(2), 0.3)
   expect left.peaks[0].strength == 0.0 and left.peaks[1].strength.is_near(3e-7, 1e-15)
+}
+
+test "beside a strong peak, only a remainder as faint as its rounding error is removed" {
+  query = with_strengths([1.01e-12, 2e-12, 1e-20, 1.0])
+  left = subtract(query, query, with_strengths([1.0, 1.0]), first_pairs(2), 1e-12)
+  expect left.peaks == with_strengths([0.0, 1e-12, 1e-20, 1.0]).peaks
 }
 
 test "the largest strengths can be subtracted" {
   query = with_strengths([1.5e308, 1.5e308])
-  left = subtract(query, query, first_pairs(1), 4.0)
+  left = subtract(query, query, query, first_pairs(1), 4.0)
   expect left.peaks == with_strengths([0.0, 1.5e308]).peaks
   expect share_removed(query, query, left) == 0.5
 }

@@ -1,0 +1,111 @@
+// Scales queries in which rounding matters: they have faint peaks beside strong ones, and strengths
+// that nearly tie.
+import ./comparison { Matching, compare }
+import ./mixture_model { Blend, anything, blend, delicate_strength, drawn_thresholds, subtracted }
+import ./model { Scale, Width, plain_score, rounding, tabled_score }
+import ./peak_list { PeakList, greatest_strength }
+
+// From 1e-250 to 1e255, so that the faintest peaks keep all their digits.
+fn factor_of(scale: Scale) -> F64 { scale.factor().pow(5.0 / 6.0) }
+
+fn scaled(list: PeakList, factor: F64) -> PeakList {
+  PeakList.of(list.peaks.map(peak => (peak.position, peak.strength * factor)))
+}
+
+test "faint peaks and near ties get the best score at any scale" (
+  seed: u32,
+  width: Width,
+  scale: Scale,
+) {
+  Blend { library, query } = blend(seed, delicate_strength)
+  for entry in library.entries {
+    found = compare(scaled(query, factor_of(scale)), entry.list, Matching.new(width.distance()))
+    best = tabled_score(query, entry.list, width.distance(), :absolute(0.0))
+    expect found.score.is_near(best, rounding)
+    expect found.score.is_near(plain_score(query, entry.list, found.pairs), rounding)
+  }
+}
+
+test "scaling faint peaks and near ties keeps every hit and its score" (
+  seed: u32,
+  width: Width,
+  limit: Width,
+  scale: Scale,
+) {
+  Blend { library, query } = blend(seed, delicate_strength)
+  matching = Matching.new(width.distance(), limit.shift_limit())
+  plain = library.search(query, matching)
+  hits = library.search(scaled(query, factor_of(scale)), matching)
+  expect hits.size == plain.size
+  for at, hit in hits {
+    expect hit.score.is_near(plain[at].score, rounding)
+    expect plain.any(other => other.index == hit.index and other.score.is_near(hit.score, rounding))
+  }
+}
+
+type Doublings = Int where -800 <= it <= 800
+
+test "a power of two rounds nothing, so it changes only a mixture's strengths" (
+  seed: u32,
+  width: Width,
+  limit: Width,
+  doublings: Doublings,
+) {
+  Blend { library, query } = blend(seed, delicate_strength)
+  matching = Matching.new(width.distance(), limit.shift_limit())
+  factor = F64(1.0).ldexp(doublings)
+  for thresholds in [anything, drawn_thresholds(seed)] {
+    var expected = library.explain(query, matching, thresholds)
+    for edit found in expected.components { found.amount *= factor }
+    for edit peak in expected.unexplained { peak.strength *= factor }
+    expect library.explain(scaled(query, factor), matching, thresholds) == expected
+  }
+}
+
+test "scaling faint peaks and near ties keeps the score of each step" (
+  seed: u32,
+  width: Width,
+  limit: Width,
+  scale: Scale,
+) {
+  mixed = blend(seed, delicate_strength)
+  expect_same_scores(mixed, Matching.new(:absolute(0.0)), factor_of(scale))
+  expect_same_scores(mixed, Matching.new(width.distance(), limit.shift_limit()), factor_of(scale))
+}
+
+test "rounding error isn't taken for one more component" {
+  Blend { library, query } = blend(4_256_095_612, delicate_strength)
+  mixture = library.explain(scaled(query, F64(each(1..50))), Matching.new(:absolute(0.0)), anything)
+  expect mixture.components.map(found => found.index) == [5, 3, 0, 2]
+}
+
+test "scores hold where an amount is fitted to a remainder with only eight good digits" {
+  (seed, digits, exponent) = each((1_086_991_576, 0, -280), (334_013_141, 35_645, 11))
+  factor = factor_of(Scale { digits: u16(digits), exponent })
+  expect_same_scores(blend(u32(seed), delicate_strength), Matching.new(:absolute(0.0)), factor)
+}
+
+fn expect_same_scores(mixed: Blend, matching: Matching, factor: F64) {
+  Blend { library, query } = mixed
+  plain = library.explain(query, matching, anything).components
+  other = library.explain(scaled(query, factor), matching, anything).components
+
+  // Rounding decides whether a remainder this faint is kept. That counts for more as less is left.
+  var left = query, noise = greatest_strength(query.peaks) * 2e-13
+  for step in 0..=plain.size {
+    (ours, theirs) = (plain.get(step)?.score else 0.0, other.get(step)?.score else 0.0)
+    expect (ours - theirs).abs() <= rounding + noise / greatest_strength(left.peaks)
+    expected = plain.get(step) else return
+    found = other.get(step) else return
+
+    // Rounding may settle a tie either way, and then different peaks are left.
+    if (found.index, found.pairs) != (expected.index, expected.pairs) { return }
+    entry = library.entries[found.index].list
+
+    // The amount is one pair's ratio, so a faint peak of the entry magnifies the query's rounding.
+    drift = (found.amount / factor - expected.amount).abs()
+    expect found.pairs.any(pair => drift * entry.peaks[pair.entry].strength <= noise)
+    noise += drift * found.pairs.sum(pair => entry.peaks[pair.entry].strength)
+    left = subtracted(query, left, entry, found.pairs, expected.amount)
+  }
+}

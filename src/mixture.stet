@@ -103,7 +103,14 @@ fn Library.first_good_step(
     coverage = entry.fraction_in(pairs.map(pair => entry.peaks[pair.entry]))
     if not meets(coverage, thresholds.min_coverage) { continue }
     amount = fitted_amount(before, entry, pairs)
-    if not (amount.is_finite() and amount > 0.0) { fail :amount_out_of_range(index) }
+
+    // Smaller floats lose digits, so what they left behind would depend on the query's scale.
+    if not (amount.is_finite() and amount >= F64.smallest_normal()) {
+      greatest_share = query.fraction_in(pairs.map(pair => before.peaks[pair.query]))
+      if meets(greatest_share, thresholds.min_share) { fail :amount_out_of_range(index) }
+      continue
+    }
+
     left = subtract(query, before, entry, pairs, amount)
     share = share_removed(query, before, left)
     if not meets(share, thresholds.min_share) { continue }

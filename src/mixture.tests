@@ -109,14 +109,21 @@ test "with no entries or no peaks, there are no components" {
     == Mixture { components: [], unexplained: [] }
 }
 
-test "an amount that no float can hold is a failure" {
-  (ours, theirs) = each((1e200, 1e-200), (1e-200, 1e200))
+test "an amount that no float can hold in full is a failure" {
+  (ours, theirs) = each((1e200, 1e-200), (1e-200, 1e200), (2e-301, 3e22))
   var library = faults()
   library.add("extreme", PeakList.of([(1.0, theirs)]))
   expect library.explain(
     PeakList.of([(1.0, ours)]),
     Matching.new(:absolute(0.0)),
   ) fails :amount_out_of_range(3)
+}
+
+test "an amount needn't fit if its match is too faint to be good" {
+  library = library_of([[(1, 1)], [(2, 5)]])
+  query = PeakList.of([(1.0, 1.0), (2.0, each(1e-310, 5e-324))])
+  mixture = library.explain(query, Matching.new(:absolute(0.0)))
+  expect mixture.components.size == 1 and mixture.unexplained == [query.peaks[1]]
 }
 
 // Follows the steps of `explain`, and at each has the model list the good matches.

@@ -6,7 +6,9 @@ import ./comparison { Comparison, Matching, compare }
 import ./distance { Distance }
 import ./pairing { Pair }
 import ./peak_list { Peak, PeakList }
-import ./rules { is_fair_pairing, is_remainder_of }
+import ./rules {
+  are_different_entries, is_fair_component, is_fair_pairing, is_good_match, is_remainder_of,
+}
 import ./subtraction { fitted_amount, share_removed, subtract }
 
 pub data Entry { label: Text, list: PeakList }

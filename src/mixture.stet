@@ -55,6 +55,17 @@ pub fn Library.explain(
   matching: Matching,
   thresholds: Thresholds = Thresholds {},
 ) -> Mixture fails CantExplain {
+  spec minimums = [thresholds.min_score, thresholds.min_coverage, thresholds.min_share]
+
+  claim (fails :bad_threshold) == minimums.any(minimum => not (0.0 <= minimum <= 1.0))
+  claim if succeeds {
+    every found in result.components {
+      is_fair_component(found, @entries, query, matching) and is_good_match(found, thresholds)
+    }
+  }
+
+  claim if succeeds { are_different_entries(result.components) }
+  claim if succeeds and thresholds.max_components is some(most) { result.components.size <= most }
   claim if succeeds {
     every peak in result.unexplained {
       any source in query.peaks {
@@ -67,6 +78,10 @@ pub fn Library.explain(
   var components = List<Component>(), left = query
   while components.size < (thresholds.max_components else @entries.size) {
     invariant is_remainder_of(left.peaks, query.peaks)
+    invariant are_different_entries(components)
+    invariant every found in components {
+      is_fair_component(found, @entries, query, matching) and is_good_match(found, thresholds)
+    }
 
     unused = @search(left, matching).filter(hit => components.all(used => used.index != hit.index))
     step = @first_good_step(unused, query, left, thresholds) else break
@@ -87,6 +102,14 @@ fn meets(value: F64, minimum: F64) -> Bool { value >= minimum * (1.0 - 1e-6) }
 // A component, and what's left of the query once it's subtracted.
 data Step { component: Component, left: PeakList }
 
+spec fn Component.is_from(self, hit: Hit) -> Bool {
+  @label == hit.label
+    and @index == hit.index
+    and @pairs == hit.pairs
+    and identical(@score, hit.score)
+    and identical(@shift, hit.shift)
+}
+
 fn Library.first_good_step(
   self,
   hits: [Hit],
@@ -94,7 +117,11 @@ fn Library.first_good_step(
   before: PeakList,
   thresholds: Thresholds,
 ) -> Step? fails CantExplain {
+  claim never fails :bad_threshold
   claim if succeeds and result is some(step) { is_remainder_of(step.left.peaks, before.peaks) }
+  claim if succeeds and result is some(step) {
+    is_good_match(step.component, thresholds) and any hit in hits { step.component.is_from(hit) }
+  }
 
   for hit in hits {
     Hit { label, index, score, shift, pairs } = hit

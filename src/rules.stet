@@ -3,6 +3,7 @@
 
 import ./comparison { Matching }
 import ./distance { Distance }
+import ./library { Component, Entry, Thresholds }
 import ./pairing { Pair }
 import ./peak_list { Peak, PeakList }
 
@@ -57,6 +58,32 @@ pub spec fn is_fair_pairing(
 ) -> Bool {
   are_in_order(pairs) and is_allowed_shift(shift, matching.max_shift) and every pair in pairs {
     is_within_tolerance(pair, query, entry, matching.tolerance, shift)
+  }
+}
+
+pub spec fn is_fair_component(
+  found: Component,
+  entries: [Entry],
+  query: PeakList,
+  matching: Matching,
+) -> Bool {
+  entries.get(found.index) is some(entry)
+    and found.label == entry.label
+    and is_fair_pairing(found.pairs, found.shift, query, entry.list, matching)
+}
+
+// A value within a millionth part of its minimum meets it.
+pub spec fn is_good_match(found: Component, thresholds: Thresholds) -> Bool {
+  nearly = 1.0 - 1e-6
+  found.score >= thresholds.min_score * nearly
+    and found.coverage >= thresholds.min_coverage * nearly
+    and found.share >= thresholds.min_share * nearly
+    and 0.0 < found.amount < F64.infinity()
+}
+
+pub spec fn are_different_entries(components: [Component]) -> Bool {
+  every later in 0..components.size {
+    every earlier in 0..later { components[earlier].index != components[later].index }
   }
 }
 

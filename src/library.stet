@@ -7,7 +7,8 @@ import ./distance { Distance }
 import ./pairing { Pair }
 import ./peak_list { Peak, PeakList }
 import ./rules {
-  are_different_entries, is_fair_component, is_fair_pairing, is_good_match, is_remainder_of,
+  are_different_entries, is_fair_component, is_fair_pairing, is_good_match, is_paired,
+  is_remainder_of, keeps_unpaired,
 }
 import ./subtraction { fitted_amount, share_removed, subtract }
 

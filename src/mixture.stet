@@ -74,10 +74,20 @@ pub fn Library.explain(
     }
   }
 
+  // What's left has one peak for each of the query's, so none is reported twice or lost.
+  claim if succeeds {
+    any rest: PeakList {
+      identical(result.unexplained, rest.peaks.filter(peak => peak.strength > 0.0))
+        and is_remainder_of(rest.peaks, query.peaks)
+        and keeps_unpaired(rest.peaks, query.peaks, result.components)
+    }
+  }
+
   if not thresholds.are_fractions() { fail :bad_threshold }
   var components = List<Component>(), left = query
   while components.size < (thresholds.max_components else @entries.size) {
     invariant is_remainder_of(left.peaks, query.peaks)
+    invariant keeps_unpaired(left.peaks, query.peaks, components)
     invariant are_different_entries(components)
     invariant every found in components {
       is_fair_component(found, @entries, query, matching) and is_good_match(found, thresholds)
@@ -119,6 +129,12 @@ fn Library.first_good_step(
 ) -> Step? fails CantExplain {
   claim never fails :bad_threshold
   claim if succeeds and result is some(step) { is_remainder_of(step.left.peaks, before.peaks) }
+  claim if succeeds and result is some(step) {
+    every at, peak in before.peaks {
+      identical(step.left.peaks[at], peak) or is_paired(at, step.component.pairs)
+    }
+  }
+
   claim if succeeds and result is some(step) {
     is_good_match(step.component, thresholds) and any hit in hits { step.component.is_from(hit) }
   }

@@ -94,3 +94,14 @@ pub spec fn is_remainder_of(after: [Peak], before: [Peak]) -> Bool {
       and 0.0 <= after[at].strength <= before[at].strength
   }
 }
+
+// Subtracting the components has changed no peak that they don't pair.
+pub spec fn keeps_unpaired(after: [Peak], before: [Peak], components: [Component]) -> Bool {
+  after.size == before.size and every at in 0..after.size {
+    identical(after[at], before[at]) or any found in components { is_paired(at, found.pairs) }
+  }
+}
+
+pub spec fn is_paired(query_index: Int, pairs: [Pair]) -> Bool {
+  any pair in pairs { pair.query == query_index }
+}

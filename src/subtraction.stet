@@ -2,7 +2,7 @@
 
 import ./pairing { Pair }
 import ./peak_list { Peak, PeakList, greatest_strength }
-import ./rules { is_remainder_of }
+import ./rules { is_paired, is_remainder_of }
 
 // Returns the factor that takes the entry's strengths to the query's, which is a weighted median of
 // the pairs' ratios. A mean or a least-squares fit would be inflated by every peak that another
@@ -42,11 +42,13 @@ pub fn subtract(
 ) -> PeakList {
   require amount.is_finite(), amount > 0.0
   claim is_remainder_of(result.peaks, before.peaks)
+  claim every at, peak in before.peaks { identical(result.peaks[at], peak) or is_paired(at, pairs) }
 
   strongest = greatest_strength(query.peaks)
   var peaks = copy before.peaks
   for pair in pairs {
     invariant is_remainder_of(peaks, before.peaks)
+    invariant every at, peak in before.peaks { identical(peaks[at], peak) or is_paired(at, pairs) }
 
     taken = amount * entry.peaks[pair.entry].strength
     peaks[pair.query].strength = remainder(before.peaks[pair.query].strength, taken, strongest)

@@ -3,7 +3,7 @@
 import ./distance { Distance, is_length, is_shift_limit }
 import ./pairing { Pair }
 import ./peak_list { PeakList }
-import ./rules { is_fair_pairing }
+import ./rules { agreement_of, is_fair_pairing }
 import ./shifting { best_shifted_pairing }
 
 // The rules for pairing peaks.
@@ -49,6 +49,8 @@ pub data Comparison {
 
 pub fn compare(query: PeakList, entry: PeakList, matching: Matching) -> Comparison {
   claim is_fair_pairing(result.pairs, result.shift, query, entry, matching)
+  claim if result.pairs.is_empty() { result.score == 0.0 } else { 0.0 < result.score <= 1.0 }
+  claim result.score == cosine(agreement_of(result.pairs, query, entry), query, entry)
 
   found = best_shifted_pairing(query, entry, matching.tolerance, matching.max_shift)
   Comparison {
@@ -59,6 +61,10 @@ pub fn compare(query: PeakList, entry: PeakList, matching: Matching) -> Comparis
 }
 
 fn cosine(agreement: Int, query: PeakList, entry: PeakList) -> F64 {
+  claim if agreement > 0 and query.squared_length > 0 and entry.squared_length > 0 {
+    0.0 < result <= 1.0
+  }
+
   if agreement == 0 { return 0.0 }
 
   // Rounding can take the quotient just over 1.

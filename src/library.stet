@@ -31,6 +31,8 @@ pub fn Library.search(self, query: PeakList, matching: Matching, top: Size? = no
   claim every hit in result {
     @entries.get(hit.index) is some(entry)
       and hit.label == entry.label
+      and 0.0 < hit.score <= 1.0
+      and hit.pairs.size > 0
       and is_fair_pairing(hit.pairs, hit.shift, query, entry.list, matching)
   }
 

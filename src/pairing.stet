@@ -5,7 +5,7 @@
 
 import ./distance { Distance, reach }
 import ./peak_list { PeakList }
-import ./rules { are_in_order, is_within_tolerance }
+import ./rules { agreement_of, are_in_order, has_strength, is_within_tolerance }
 
 // Indexes into the `peaks` of a query and of an entry.
 pub data Pair { query: Size, entry: Size }
@@ -15,8 +15,9 @@ pub data Pair { query: Size, entry: Size }
 pub data Pairing { pairs: List<Pair>, agreement: Int, shift: Distance }
 
 // A chain is a pairing that's being built. Chains share their earlier pairs, so each is a linked
-// list, from its last pair back, in one list of links.
-data Link { pair: Pair, previous: Size? }
+// list, from its last pair back, in one list of links. For the proofs, a link also has all the
+// pairs of the chain that ends with it.
+data Link { pair: Pair, previous: Size?, chain: ProofOnly<List<Pair>> }
 data Chain { agreement: Int = 0, total_gap: F64 = 0.0, last_link: Size? = none }
 
 // Of the pairings that agree best, returns one whose pairs are closest in total. `slack` widens
@@ -29,6 +30,8 @@ pub fn best_pairing(
   slack: F64 = 0.0,
 ) -> Pairing {
   claim are_in_order(result.pairs) and identical(result.shift, shift)
+  claim every pair in result.pairs { has_strength(pair, query, entry) }
+  claim result.agreement == agreement_of(result.pairs, query, entry)
   claim if slack == 0.0 {
     every pair in result.pairs { is_within_tolerance(pair, query, entry, tolerance, shift) }
   }
@@ -41,6 +44,8 @@ pub fn best_pairing(
   var links = List<Link>(), window = Window { start: 0, end: 0 }
   for i, peak in query.peaks {
     invariant best.size > 0 and are_linked_in_order(links)
+    invariant every link in links { has_strength(link.pair, query, entry) }
+    invariant every chain in best { chain.adds_up(links, query, entry) }
     invariant every n in 0..best.size { ends_before(links, best[n].last_link, i, n) }
     invariant if slack == 0.0 {
       every link in links {
@@ -57,6 +62,8 @@ pub fn best_pairing(
     // Going backward, each chain that's extended is still one without this query peak.
     for j in reverse window.start..window.end {
       invariant best.size > window.end and are_linked_in_order(links)
+      invariant every link in links { has_strength(link.pair, query, entry) }
+      invariant every chain in best { chain.adds_up(links, query, entry) }
       invariant every n in 0..best.size {
         ends_before(links, best[n].last_link, if n <= j { i } else { i + 1 }, n)
       }
@@ -75,12 +82,14 @@ pub fn best_pairing(
       }
 
       if longer.beats(best[j + 1]) {
-        links.push(Link { pair: Pair { query: i, entry: j }, previous: best[j].last_link })
+        (pair, previous) = (Pair { query: i, entry: j }, best[j].last_link)
+        links.push(Link { pair, previous, chain: proof_only(pairs_to(links, previous) + [pair]) })
         best[j + 1] = longer
       }
     }
 
     for n in window.start + 1..best.size {
+      invariant every chain in best { chain.adds_up(links, query, entry) }
       invariant every k in 0..best.size { ends_before(links, best[k].last_link, i + 1, k) }
 
       if best[n - 1].beats(best[n]) { best[n] = best[n - 1] }
@@ -97,7 +106,7 @@ fn Chain.beats(self, other: Chain) -> Bool {
 
 fn Chain.pairs(self, links: [Link]) -> List<Pair> {
   proved require are_linked_in_order(links)
-  claim are_in_order(result)
+  claim are_in_order(result) and result == pairs_to(links, @last_link)
   claim every pair in result {
     any link in links { link.pair == pair }
   }
@@ -105,6 +114,7 @@ fn Chain.pairs(self, links: [Link]) -> List<Pair> {
   var pairs = List<Pair>(), next = @last_link
   while next is some(index) {
     invariant every pair in pairs { ends_before(links, next, pair.query, pair.entry) }
+    invariant pairs_to(links, next) + pairs.reversed() == pairs_to(links, @last_link)
 
     pairs.push(links[index].pair)
     next = links[index].previous
@@ -123,7 +133,18 @@ spec fn ends_before(links: [Link], last: Size?, query: Int, entry: Int) -> Bool 
 spec fn are_linked_in_order(links: [Link]) -> Bool {
   every link in links {
     ends_before(links, link.previous, link.pair.query, link.pair.entry)
+      and link.chain == pairs_to(links, link.previous) + [link.pair]
   }
+}
+
+spec fn pairs_to(links: [Link], last: Size?) -> [Pair] {
+  index = last else return []
+  link = links.get(index) else return []
+  link.chain
+}
+
+spec fn Chain.adds_up(self, links: [Link], query: PeakList, entry: PeakList) -> Bool {
+  @agreement == agreement_of(pairs_to(links, @last_link), query, entry)
 }
 
 // A run of an entry's peaks.

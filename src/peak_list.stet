@@ -32,6 +32,7 @@ pub type PeakList {
   claim every peak in @peaks { peak.position.is_finite() and is_strength(peak.strength) }
   claim are_by_position(@peaks)
   claim every at, peak in @peaks { (@weights[at] > 0) == (peak.strength > 0.0) }
+  claim @squared_length == @weights.sum(weight => weight * weight)
 
 // Takes peaks in any order. One of strength 0 keeps its place in the list, but is never paired.
 pub fn PeakList.new(peaks: [Peak]) -> PeakList fails BadPeak {

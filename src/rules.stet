@@ -58,7 +58,25 @@ pub spec fn is_fair_pairing(
 ) -> Bool {
   are_in_order(pairs) and is_allowed_shift(shift, matching.max_shift) and every pair in pairs {
     is_within_tolerance(pair, query, entry, matching.tolerance, shift)
+      and has_strength(pair, query, entry)
   }
+}
+
+pub spec fn has_strength(pair: Pair, query: PeakList, entry: PeakList) -> Bool {
+  ours = query.peaks.get(pair.query) else return false
+  theirs = entry.peaks.get(pair.entry) else return false
+  ours.strength > 0.0 and theirs.strength > 0.0
+}
+
+pub spec fn agreement_of(pairs: [Pair], query: PeakList, entry: PeakList) -> Int {
+  pairs.sum(pair => worth(query, entry, pair.query, pair.entry))
+}
+
+// What pairing the query's peak i with the entry's peak j adds to the agreement.
+pub spec fn worth(query: PeakList, entry: PeakList, i: Int, j: Int) -> Int {
+  claim result >= 0
+
+  (query.weights.get(i) else 0) * (entry.weights.get(j) else 0)
 }
 
 pub spec fn is_fair_component(
@@ -69,6 +87,8 @@ pub spec fn is_fair_component(
 ) -> Bool {
   entries.get(found.index) is some(entry)
     and found.label == entry.label
+    and 0.0 < found.score <= 1.0
+    and found.pairs.size > 0
     and is_fair_pairing(found.pairs, found.shift, query, entry.list, matching)
 }
 

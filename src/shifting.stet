@@ -7,7 +7,7 @@
 import ./distance { Distance, is_length, is_shift_limit, is_within, reach }
 import ./pairing { Pair, Pairing, best_pairing }
 import ./peak_list { PeakList }
-import ./rules { are_in_order, is_allowed_shift, is_within_tolerance }
+import ./rules { agreement_of, are_in_order, has_strength, is_allowed_shift, is_within_tolerance }
 
 // A shift at which a pair becomes possible and adds its agreement, or stops and takes it away.
 data Edge { shift: F64, change: Int }
@@ -26,7 +26,10 @@ pub fn best_shifted_pairing(
   claim are_in_order(result.pairs) and is_allowed_shift(result.shift, limit)
   claim every pair in result.pairs {
     is_within_tolerance(pair, query, entry, tolerance, result.shift)
+      and has_strength(pair, query, entry)
   }
+
+  claim result.agreement == agreement_of(result.pairs, query, entry)
 
   var best = best_pairing(query, entry, tolerance, limit.with_value(0.0))
   if limit.value() == 0.0 { return best }

@@ -3,7 +3,7 @@
 import ./distance { Distance, is_length, is_shift_limit }
 import ./pairing { Pair }
 import ./peak_list { PeakList }
-import ./rules { agreement_of, is_fair_pairing }
+import ./rules { agreement_of, is_fair_pairing, is_unbeaten }
 import ./shifting { best_shifted_pairing }
 
 // The rules for pairing peaks.
@@ -51,6 +51,13 @@ pub fn compare(query: PeakList, entry: PeakList, matching: Matching) -> Comparis
   claim is_fair_pairing(result.pairs, result.shift, query, entry, matching)
   claim if result.pairs.is_empty() { result.score == 0.0 } else { 0.0 < result.score <= 1.0 }
   claim result.score == cosine(agreement_of(result.pairs, query, entry), query, entry)
+  claim is_unbeaten(
+    agreement_of(result.pairs, query, entry),
+    query,
+    entry,
+    matching.tolerance,
+    :absolute(0.0),
+  )
 
   found = best_shifted_pairing(query, entry, matching.tolerance, matching.max_shift)
   Comparison {

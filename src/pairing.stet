@@ -3,9 +3,11 @@
 // This is the usual dynamic program for aligning two sequences, but it keeps one row and visits
 // only the cells that are within tolerance. So its time is about linear in the number of peaks.
 
-import ./distance { Distance, reach }
+part proofs/optimum
+
+import ./distance { Distance, is_length, reach }
 import ./peak_list { PeakList }
-import ./rules { agreement_of, are_in_order, has_strength, is_within_tolerance }
+import ./rules { agreement_of, are_in_order, has_strength, is_unbeaten, is_within_tolerance, worth }
 
 // Indexes into the `peaks` of a query and of an entry.
 pub data Pair { query: Size, entry: Size }
@@ -29,6 +31,10 @@ pub fn best_pairing(
   shift: Distance,
   slack: F64 = 0.0,
 ) -> Pairing {
+  proved require is_length(tolerance)
+  spec grid = Grid { query, entry, tolerance, shift }
+  spec is_exact = slack == 0.0 and keeps_order(shift)
+
   claim are_in_order(result.pairs) and identical(result.shift, shift)
   claim every pair in result.pairs { has_strength(pair, query, entry) }
   claim result.agreement == agreement_of(result.pairs, query, entry)
@@ -36,14 +42,21 @@ pub fn best_pairing(
     every pair in result.pairs { is_within_tolerance(pair, query, entry, tolerance, shift) }
   }
 
+  claim if is_exact {
+    is_unbeaten(result.agreement, query, entry, tolerance, shift)
+  }
+
   positions = entry.peaks.map(peak => shift.move(peak.position))
+  prove if is_exact { are_ascending(positions) }
 
   // best[n] is the best chain between the query's peaks so far and the entry's first n. The list
   // stops at the last peak that any has reached, since the chains beyond would all be the same.
   var best: List<Chain> = [Chain {}]
   var links = List<Link>(), window = Window { start: 0, end: 0 }
   for i, peak in query.peaks {
-    invariant best.size > 0 and are_linked_in_order(links)
+    invariant 0 < best.size <= entry.peaks.size + 1 and are_linked_in_order(links)
+    invariant rises_until(best, best.size)
+    invariant if is_exact { grid.is_met(best, i) }
     invariant every link in links { has_strength(link.pair, query, entry) }
     invariant every chain in best { chain.adds_up(links, query, entry) }
     invariant every n in 0..best.size { ends_before(links, best[n].last_link, i, n) }
@@ -53,15 +66,31 @@ pub fn best_pairing(
       }
     }
 
-    if query.weights[i] == 0 { continue }
+    spec above = best
+    if query.weights[i] == 0 {
+      prove if is_exact { grid.is_met(best, i + 1) } by { row_is_met(grid, above, best, i, 0, 0) }
+      continue
+    }
+
     width = reach(tolerance, peak.position) + slack
     window = find_partners(peak.position, positions, width, near: window.start)
-    if window.start == window.end { continue }
+    prove if is_exact {
+      every j in 0..entry.peaks.size { window.start <= j < window.end or grid.gain(i, j) == 0 }
+    }
+
+    if window.start == window.end {
+      prove if is_exact { grid.is_met(best, i + 1) } by { row_is_met(grid, above, best, i, 0, 0) }
+      continue
+    }
+
     best.grow_to(window.end + 1, best[best.size - 1])
 
     // Going backward, each chain that's extended is still one without this query peak.
     for j in reverse window.start..window.end {
       invariant best.size > window.end and are_linked_in_order(links)
+      invariant improves_on(best, above)
+      invariant grid.has_tried(best, above, i, j, window.end)
+      invariant rises_until(best, window.start + 1)
       invariant every link in links { has_strength(link.pair, query, entry) }
       invariant every chain in best { chain.adds_up(links, query, entry) }
       invariant every n in 0..best.size {
@@ -90,13 +119,21 @@ pub fn best_pairing(
 
     for n in window.start + 1..best.size {
       invariant every chain in best { chain.adds_up(links, query, entry) }
+      invariant improves_on(best, above)
+      invariant grid.has_tried(best, above, i, window.start, window.end)
+      invariant rises_until(best, n)
       invariant every k in 0..best.size { ends_before(links, best[k].last_link, i + 1, k) }
 
       if best[n - 1].beats(best[n]) { best[n] = best[n - 1] }
     }
+
+    prove if is_exact { grid.is_met(best, i + 1) } by {
+      row_is_met(grid, above, best, i, window.start, window.end)
+    }
   }
 
   chain = best[best.size - 1]
+  proof optimum_is_unbeaten(grid)
   Pairing { pairs: chain.pairs(links), agreement: chain.agreement, shift }
 }
 
@@ -147,6 +184,16 @@ spec fn Chain.adds_up(self, links: [Link], query: PeakList, entry: PeakList) -> 
   @agreement == agreement_of(pairs_to(links, @last_link), query, entry)
 }
 
+spec fn keeps_order(shift: Distance) -> Bool {
+  if shift is :relative(fraction) { fraction.abs() < 1.0 } else { shift.value().is_finite() }
+}
+
+spec fn are_ascending(positions: [F64]) -> Bool {
+  every later in 0..positions.size {
+    every earlier in 0..=later { positions[earlier] <= positions[later] }
+  }
+}
+
 // A run of an entry's peaks.
 data Window { start: Size, end: Size }
 
@@ -155,6 +202,12 @@ fn find_partners(position: F64, others: [F64], width: F64, near: Size) -> Window
   claim result.start <= result.end
   claim every at in result.start..result.end {
     at < others.size and (position - others[at]).abs() <= width
+  }
+
+  claim if position.is_finite() and width >= 0.0 and are_ascending(others) {
+    every at, other in others {
+      if (position - other).abs() <= width { result.start <= at < result.end }
+    }
   }
 
   var start = near

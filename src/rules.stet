@@ -36,9 +36,10 @@ pub spec fn is_within_tolerance(
     :relative(fraction) => theirs.position * (1.0 + fraction)
   }
 
-  match tolerance {
-    :absolute(width) => (ours.position - shifted).abs() <= width
-    :relative(fraction) => (ours.position - shifted).abs() <= fraction * ours.position.abs()
+  gap = (ours.position - shifted).abs()
+  gap.is_finite() and match tolerance {
+    :absolute(width) => gap <= width
+    :relative(fraction) => gap <= fraction * ours.position.abs()
   }
 }
 
@@ -77,6 +78,22 @@ pub spec fn worth(query: PeakList, entry: PeakList, i: Int, j: Int) -> Int {
   claim result >= 0
 
   (query.weights.get(i) else 0) * (entry.weights.get(j) else 0)
+}
+
+// No pairing that's in order, and within tolerance at this shift, agrees better.
+pub spec fn is_unbeaten(
+  agreement: Int,
+  query: PeakList,
+  entry: PeakList,
+  tolerance: Distance,
+  shift: Distance,
+) -> Bool {
+  every rival: List<Pair> {
+    if are_in_order(rival)
+        and rival.all(pair => is_within_tolerance(pair, query, entry, tolerance, shift)) {
+      agreement_of(rival, query, entry) <= agreement
+    }
+  }
 }
 
 pub spec fn is_fair_component(

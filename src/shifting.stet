@@ -7,7 +7,9 @@
 import ./distance { Distance, is_length, is_shift_limit, is_within, reach }
 import ./pairing { Pair, Pairing, best_pairing }
 import ./peak_list { PeakList }
-import ./rules { agreement_of, are_in_order, has_strength, is_allowed_shift, is_within_tolerance }
+import ./rules {
+  agreement_of, are_in_order, has_strength, is_allowed_shift, is_unbeaten, is_within_tolerance,
+}
 
 // A shift at which a pair becomes possible and adds its agreement, or stops and takes it away.
 data Edge { shift: F64, change: Int }
@@ -30,8 +32,10 @@ pub fn best_shifted_pairing(
   }
 
   claim result.agreement == agreement_of(result.pairs, query, entry)
+  claim is_unbeaten(result.agreement, query, entry, tolerance, :absolute(0.0))
 
   var best = best_pairing(query, entry, tolerance, limit.with_value(0.0))
+  prove is_unbeaten(best.agreement, query, entry, tolerance, :absolute(0.0))
   if limit.value() == 0.0 { return best }
 
   spans = spans_between(edges(query, entry, tolerance, limit))
@@ -40,6 +44,7 @@ pub fn best_shifted_pairing(
   var least_shift = 0.0
   while waiting.pop(is_more_promising) is some(span) {
     invariant every other in waiting.unordered() { other.is_inside(limit.value()) }
+    invariant is_unbeaten(best.agreement, query, entry, tolerance, :absolute(0.0))
 
     if (span.bound, -span.least_shift()) <= (i128(best.agreement), -least_shift) { break }
 
@@ -76,6 +81,8 @@ fn group_bound(
   limit: Distance,
   spans: [Span],
 ) -> Int {
+  proved require is_length(tolerance)
+
   (low, high) = (spans[0].low, spans[spans.size - 1].high)
   farthest = max(-entry.peaks[0].position, entry.peaks[entry.peaks.size - 1].position)
   middle = limit.with_value(halfway(low, high))
@@ -168,6 +175,7 @@ fn centered_shift(
   tolerance: Distance,
   limit: Distance,
 ) -> Distance {
+  proved require is_length(tolerance)
   claim if is_allowed_shift(found.shift, limit) { is_allowed_shift(result, limit) }
   claim identical(result, found.shift)
     or every pair in found.pairs { is_within_tolerance(pair, query, entry, tolerance, result) }

@@ -7,7 +7,7 @@ import ./distance { Distance }
 import ./pairing { Pair }
 import ./peak_list { Peak, PeakList }
 import ./rules {
-  are_different_entries, is_fair_component, is_fair_pairing, is_good_match, is_paired,
+  are_different_entries, are_ranked, is_fair_component, is_fair_pairing, is_good_match, is_paired,
   is_remainder_of, keeps_unpaired,
 }
 import ./subtraction { fitted_amount, share_removed, subtract }
@@ -25,6 +25,10 @@ pub fn Library.add(edit self, take label: Text, take list: PeakList) {
 // An entry's label and its index in `entries`, with the fields of its Comparison.
 pub data Hit { label: Text, index: Size, score: F64, shift: Distance, pairs: List<Pair> }
 
+spec fn Hit.reports(self, found: Comparison) -> Bool {
+  @score == found.score and identical(@shift, found.shift) and @pairs == found.pairs
+}
+
 // Returns the entries that pair with any of the query's peaks, best first, or just the `top` few.
 // Those with equal scores stay in the order that they were added.
 pub fn Library.search(self, query: PeakList, matching: Matching, top: Size? = none) -> List<Hit> {
@@ -36,15 +40,51 @@ pub fn Library.search(self, query: PeakList, matching: Matching, top: Size? = no
       and is_fair_pairing(hit.pairs, hit.shift, query, entry.list, matching)
   }
 
+  claim every hit in result {
+    hit.reports(compare(query, @entries[hit.index].list, matching))
+  }
+
+  claim are_ranked(result)
+  claim if top is some(count) { result.size <= count }
+
+  // An entry that has pairs is left out only when the top is full of ones that are as good.
+  claim every index, entry in @entries {
+    found = compare(query, entry.list, matching)
+    found.pairs.is_empty()
+      or result.any(hit => hit.index == index)
+      or (top == result.size and result.all(hit => hit.score >= found.score))
+  }
+
   var hits = List<Hit>()
   for index, entry in @entries {
+    invariant every at, hit in hits {
+      hit.index < index and every earlier in 0..at { hits[earlier].index < hit.index }
+    }
+
+    invariant every done in 0..index {
+      compare(query, @entries[done].list, matching).pairs.is_empty()
+        or hits.any(hit => hit.index == done)
+    }
+
     Comparison { score, shift, pairs } = compare(query, entry.list, matching)
     if not pairs.is_empty() {
       hits.push(Hit { label: entry.label, index, score, shift, pairs })
     }
   }
 
-  hits.sort_by(hit => -hit.score)
+  rank(edit hits)
   if top is some(count) { hits.truncate(count) }
   hits
+}
+
+fn rank(edit hits: List<Hit>) {
+  proved require hits.all(hit => hit.score > 0.0)
+  proved require every later in 0..hits.size {
+    every earlier in 0..later { hits[earlier].index != hits[later].index }
+  }
+
+  claim are_ranked(hits) and is_permutation(hits, old hits)
+
+  hits.sort_by(hit => (-hit.score, hit.index))
+  proof permutation_all_pairs(old hits, hits, (a, b) => a.index != b.index)
 }

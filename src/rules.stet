@@ -3,7 +3,7 @@
 
 import ./comparison { Matching }
 import ./distance { Distance }
-import ./library { Component, Entry, Thresholds }
+import ./library { Component, Entry, Hit, Thresholds }
 import ./pairing { Pair }
 import ./peak_list { Peak, PeakList }
 
@@ -92,6 +92,16 @@ pub spec fn is_unbeaten(
     if are_in_order(rival)
         and rival.all(pair => is_within_tolerance(pair, query, entry, tolerance, shift)) {
       agreement_of(rival, query, entry) <= agreement
+    }
+  }
+}
+
+// The best come first, those that tie are in the library's order, and no entry comes twice.
+pub spec fn are_ranked(hits: [Hit]) -> Bool {
+  every later in 0..hits.size {
+    every earlier in 0..later {
+      (a, b) = (hits[earlier], hits[later])
+      a.index != b.index and (a.score > b.score or (a.score == b.score and a.index < b.index))
     }
   }
 }

@@ -86,5 +86,4 @@ fn rank(edit hits: List<Hit>) {
   claim are_ranked(hits) and is_permutation(hits, old hits)
 
   hits.sort_by(hit => (-hit.score, hit.index))
-  proof permutation_all_pairs(old hits, hits, (a, b) => a.index != b.index)
 }

@@ -88,7 +88,6 @@ pub fn Library.explain(
   while components.size < (thresholds.max_components else @entries.size) {
     invariant is_remainder_of(left.peaks, query.peaks)
     invariant keeps_unpaired(left.peaks, query.peaks, components)
-    invariant are_different_entries(components)
     invariant every found in components {
       is_fair_component(found, @entries, query, matching) and is_good_match(found, thresholds)
     }

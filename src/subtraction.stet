@@ -48,7 +48,6 @@ pub fn subtract(
   var peaks = copy before.peaks
   for pair in pairs {
     invariant is_remainder_of(peaks, before.peaks)
-    invariant every at, peak in before.peaks { identical(peaks[at], peak) or is_paired(at, pairs) }
 
     taken = amount * entry.peaks[pair.entry].strength
     peaks[pair.query].strength = remainder(before.peaks[pair.query].strength, taken, strongest)

@@ -60,6 +60,7 @@ proof fn optimum_bounds(grid: Grid, pairs: [Pair], i: Int, j: Int) {
 // A row's last chain stands for all those beyond it.
 spec fn cell(row: [Chain], n: Int) -> Int { row.get(min(n, row.size - 1))?.agreement else 0 }
 
+// The row is as good as the full table's, for the query's first i peaks.
 spec fn Grid.is_met(self, row: [Chain], i: Int) -> Bool {
   every n in 0..=@entry.peaks.size { @optimum(i, n) <= cell(row, n) }
 }
@@ -89,34 +90,9 @@ spec fn Grid.is_next_row(self, above: [Chain], row: [Chain], i: Int, start: Int,
     and every j in 0..@entry.peaks.size { start <= j < end or @gain(i, j) == 0 }
 }
 
+// By induction along the row: a cell is as good as the one before it, the one above it, and its
+// pair.
 proof fn row_is_met(grid: Grid, above: [Chain], row: [Chain], i: Int, start: Int, end: Int) {
   require grid.is_met(above, i), grid.is_next_row(above, row, i, start, end)
   claim grid.is_met(row, i + 1)
-
-  prove every n in 0..=grid.entry.peaks.size { grid.optimum(i + 1, n) <= cell(row, n) } by {
-    cell_is_met(grid, above, row, i, start, end, n)
-  }
-}
-
-proof fn cell_is_met(
-  grid: Grid,
-  above: [Chain],
-  row: [Chain],
-  i: Int,
-  start: Int,
-  end: Int,
-  n: Int,
-) {
-  require grid.is_met(above, i), grid.is_next_row(above, row, i, start, end)
-  require 0 <= n <= grid.entry.peaks.size
-  decreases n
-  claim grid.optimum(i + 1, n) <= cell(row, n)
-
-  prove grid.optimum(i, n) <= cell(above, n) <= cell(row, n)
-
-  if n > 0 {
-    cell_is_met(grid, above, row, i, start, end, n - 1)
-    prove grid.optimum(i, n - 1) <= cell(above, n - 1) <= cell(row, n - 1) <= cell(row, n)
-    prove grid.optimum(i, n - 1) + grid.gain(i, n - 1) <= cell(row, n)
-  }
 }

@@ -4,6 +4,7 @@ import ./model {
   Sketch, Width, all_pairings, best_score, drawn, is_close, moved, plain_score, rounding, shifted,
   tabled_score, telling_shifts,
 }
+import ./peak_list { Peak }
 
 fn at(positions: [F64]) -> PeakList { PeakList.of(positions.map(position => (position, 1.0))) }
 
@@ -124,6 +125,43 @@ test "of a long list's best pairings, the one that needs the least shift wins" (
     position = moved(entry.peaks[pair.entry].position, least)
     expect is_close(tolerance, query.peaks[pair.query].position, position)
   }
+}
+
+test "mirroring both lists about 0 leaves the score unchanged" (
+  seed: u32,
+  width: Width,
+  most: Width,
+) {
+  var rng = random.new(seed)
+  query = shifted(long_list(edit rng, has_ties: false), :absolute(10.0))
+  entry = shifted(long_list(edit rng, has_ties: false), :absolute(10.0))
+  matching = Matching.new(narrowed(width, edit rng), most.shift_limit())
+  mirror: Distance = :relative(-2.0)
+  expect compare(shifted(query, mirror), shifted(entry, mirror), matching).score
+    == compare(query, entry, matching).score
+}
+
+test "no allowed shift beside the reported one fits its pairs better" (
+  seed: u32,
+  width: Width,
+  most: Width,
+) {
+  var rng = random.new(seed)
+  (query, entry) = (crowded_list(edit rng), crowded_list(edit rng))
+  (tolerance, limit) = (narrowed(width, edit rng), most.shift_limit())
+  found = compare(query, entry, Matching.new(tolerance, limit))
+  pairs = found.pairs.map(pair => (query.peaks[pair.query], entry.peaks[pair.entry]))
+  for step in [-1e-5, 1e-5] {
+    other = limit.with_value(found.shift.value() + step)
+    all_hold = pairs.all(((a, b)) => is_close(tolerance, a.position, moved(b.position, other)))
+    if all_hold and other.value().abs() <= limit.value() {
+      expect misfit(pairs, found.shift) <= misfit(pairs, other)
+    }
+  }
+}
+
+fn misfit(pairs: [(Peak, Peak)], shift: Distance) -> F64 {
+  pairs.sum(((a, b)) => a.strength * b.strength * (a.position - moved(b.position, shift)).powi(2))
 }
 
 // From 7 to 20 peaks, on both sides of 0.

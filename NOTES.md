@@ -16,11 +16,11 @@
 6. A number that makes no sense is refused where it comes in, and never turns into a score.
 
 ## Other rules
-- A tolerance includes its edges, and gaps are worked out in floats. So rounding decides a pair that's exactly at the edge, and can hide a pairing that holds at only one exact shift, as with a tolerance of 0.
+- A tolerance includes its edges, and gaps are worked out in floats. So rounding decides a pair that's exactly at the edge, and can hide a pairing that holds at only one exact shift, as with a tolerance of 0. A shift may also be missed for two peaks whose gap is too wide for a float.
 - Of the pairings that agree equally well, the one that needs the least shift wins, and at one shift, the one whose pairs are closest.
 - The reported shift is the least-squares fit of the pairs, weighted by their agreement, or as near to that as the tolerance and the limit allow. With no pairs it's 0.
 - Entries with equal scores rank in the order that they were added.
-- Positions may be negative. Peaks at the same position stay separate, weakest first.
+- Positions may be negative. Peaks at the same position stay separate, weakest first, and keep that order as a mixture is subtracted.
 - A peak of strength 0 is accepted, but is never paired or reported as unexplained. An empty list scores 0.
 - A component's amount is the median of its pairs' ratios, weighted by the square roots of the entry's strengths, so that a shared peak doesn't inflate it. In a tie, it's the lower ratio.
 - A peak that one component has used up counts as missing for the later ones.

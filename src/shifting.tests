@@ -54,6 +54,31 @@ test "where rounding spoils that one shift, a pair is still found beside it" {
   }
 }
 
+test "an exact copy that's been shifted scores 1 with no tolerance" {
+  (shift, limit) = each(
+    (Distance.absolute(-0.01), Distance.absolute(0.5)),
+    (Distance.relative(-0.17), Distance.relative(0.5)),
+  )
+
+  entry = at([1.8, 48.2, 65.5])
+  expect compare(shifted(entry, shift), entry, Matching.new(:absolute(0.0), limit)).score == 1.0
+}
+
+test "allowing more of a shift doesn't lose a match" {
+  matching = Matching.new(:absolute(0.1), max_shift: :absolute(each(0.5, 1.0)))
+  expect compare(at([1.2, 16.3]), at([0.6, 15.9]), matching).score == 1.0
+}
+
+test "a pair that needs all of the shift and all of the tolerance is found" {
+  matching = Matching.new(:absolute(0.1), max_shift: :absolute(0.5))
+  expect compare(at([2.1, 4.5]), at([1.6, 3.9]), matching).score == 1.0
+}
+
+test "a shift can close a gap that's too wide for a float" {
+  matching = Matching.new(:absolute(1e308), max_shift: :absolute(1.5e308))
+  expect compare(at([1e308]), at([-1e308]), matching).score == 1.0
+}
+
 // Every edge of an absolute shift is on the grid, so for those the model is exhaustive.
 test "no shift on a fine grid scores better" (a: Sketch, b: Sketch, width: Width, most: Width) {
   (query, entry, tolerance, limit) = (drawn(a), drawn(b), width.distance(), most.shift_limit())

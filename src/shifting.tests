@@ -98,6 +98,45 @@ test "no shift on a fine grid scores better" (a: Sketch, b: Sketch, width: Width
   }
 }
 
+// The steps that positions are measured in. Sums of these round, underflow or overflow.
+table Resolution | step: F64 {
+  whole          | 1.0
+  tenths         | 0.1
+  thousandths    | 0.001
+  tiniest        | 5e-324
+  tiny           | 1e-200
+  huge           | 1e150
+  largest        | 8e306
+}
+
+fn stepped_list(edit rng: random.Rng, resolution: Resolution) -> PeakList {
+  size = 1 + rng.below(12)
+  PeakList.of(List.filled_by(size, _ => (F64(rng.below(41) - 20) * resolution.step, rng.float())))
+}
+
+fn Resolution.distance(self, is_relative: Bool, steps: Int) -> Distance {
+  if is_relative { :relative(F64(steps) / 20.0) } else { :absolute(F64(steps) * @step) }
+}
+
+// Everything is a whole number of steps, so many pairs are right at the edge of the tolerance.
+test "no allowed shift scores better, however the positions round" (
+  seed: u32,
+  width: Width,
+  most: Width,
+) {
+  var rng = random.new(seed)
+  for resolution in Resolution.all {
+    (query, entry) = (stepped_list(edit rng, resolution), stepped_list(edit rng, resolution))
+    tolerance = resolution.distance(width.is_relative, width.steps)
+    limit = resolution.distance(most.is_relative, most.steps)
+    found = compare(query, entry, Matching.new(tolerance, limit))
+    for steps in -most.steps..=most.steps {
+      shift = resolution.distance(most.is_relative, steps)
+      expect tabled_score(query, entry, tolerance, shift) <= found.score + rounding
+    }
+  }
+}
+
 test "in crowded lists, the bounds never rule out the best span" (
   seed: u32,
   width: Width,

@@ -16,7 +16,7 @@
 6. A number that makes no sense is refused where it comes in, and never turns into a score.
 
 ## Other rules
-- A tolerance includes its edges, and gaps are worked out in floats. So rounding decides a pair that's exactly at the edge, and can hide a pairing that holds at only one exact shift, as with a tolerance of 0. A shift may also be missed for two peaks whose gap is too wide for a float.
+- A tolerance includes its edges, and gaps and shifts are worked out in floats, as `shift.move` does. So rounding decides a pair that's exactly at the edge. With a tolerance of 0, no relative shift takes 100 to exactly 110.
 - Of the pairings that agree equally well, the one that needs the least shift wins, and at one shift, the one whose pairs are closest.
 - The reported shift is the least-squares fit of the pairs, weighted by their agreement, or as near to that as the tolerance and the limit allow. With no pairs it's 0.
 - Entries with equal scores rank in the order that they were added.

@@ -33,6 +33,18 @@ pub fn Distance.move(self, position: F64) -> F64 {
   }
 }
 
+internal data Sweep { low: F64, high: F64 }
+
+// The ends of the range that a position moves through, as its shift goes from one value to another.
+internal fn sweep(first: Distance, last: Distance, position: F64) -> Sweep {
+  (a, b) = (first.move(position), last.move(position))
+  if a <= b { Sweep { low: a, high: b } } else { Sweep { low: b, high: a } }
+}
+
+internal fn Sweep.comes_within(self, width: F64, position: F64) -> Bool {
+  position - @high <= width and position - @low >= -width
+}
+
 // How far a position is moved by a distance of this kind whose value is 1.
 internal fn Distance.unit_at(self, position: F64) -> F64 {
   match self {

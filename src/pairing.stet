@@ -5,7 +5,7 @@
 
 part proofs/optimum
 
-import ./distance { Distance, is_length, reach }
+import ./distance { Distance, Sweep, is_length, reach, sweep }
 import ./peak_list { PeakList }
 import ./rules { agreement_of, are_in_order, has_strength, is_unbeaten, is_within_tolerance, worth }
 
@@ -22,23 +22,23 @@ pub data Pairing { pairs: List<Pair>, agreement: Int, shift: Distance }
 data Link { pair: Pair, previous: Size?, chain: ProofOnly<List<Pair>> }
 data Chain { agreement: Int = 0, total_gap: F64 = 0.0, last_link: Size? = none }
 
-// Of the pairings that agree best, returns one whose pairs are closest in total. `slack` widens
-// the tolerance by that much on each side.
+// Of the pairings that agree best, returns one whose pairs are closest in total. With `up_to`, two
+// peaks may pair if their tolerance is reached anywhere between the two shifts.
 pub fn best_pairing(
   query: PeakList,
   entry: PeakList,
   tolerance: Distance,
   shift: Distance,
-  slack: F64 = 0.0,
+  up_to: Distance? = none,
 ) -> Pairing {
   proved require is_length(tolerance)
   spec grid = Grid { query, entry, tolerance, shift }
-  spec is_exact = slack == 0.0 and keeps_order(shift)
+  spec is_exact = up_to is none and keeps_order(shift)
 
   claim are_in_order(result.pairs) and identical(result.shift, shift)
   claim every pair in result.pairs { has_strength(pair, query, entry) }
   claim result.agreement == agreement_of(result.pairs, query, entry)
-  claim if slack == 0.0 {
+  claim if up_to is none {
     every pair in result.pairs { is_within_tolerance(pair, query, entry, tolerance, shift) }
   }
 
@@ -46,8 +46,8 @@ pub fn best_pairing(
     is_unbeaten(result.agreement, query, entry, tolerance, shift)
   }
 
-  positions = entry.peaks.map(peak => shift.move(peak.position))
-  prove if is_exact { are_ascending(positions) }
+  sweeps = entry.peaks.map(peak => sweep(shift, up_to else shift, peak.position))
+  prove if is_exact { are_ascending(sweeps) }
 
   // best[n] is the best chain between the query's peaks so far and the entry's first n. The list
   // stops at the last peak that any has reached, since the chains beyond would all be the same.
@@ -60,7 +60,7 @@ pub fn best_pairing(
     invariant every link in links { has_strength(link.pair, query, entry) }
     invariant every chain in best { chain.adds_up(links, query, entry) }
     invariant every n in 0..best.size { ends_before(links, best[n].last_link, i, n) }
-    invariant if slack == 0.0 {
+    invariant if up_to is none {
       every link in links {
         is_within_tolerance(link.pair, query, entry, tolerance, shift)
       }
@@ -72,8 +72,8 @@ pub fn best_pairing(
       continue
     }
 
-    width = reach(tolerance, peak.position) + slack
-    window = find_partners(peak.position, positions, width, near: window.start)
+    width = reach(tolerance, peak.position)
+    window = find_partners(peak.position, sweeps, width, near: window.start)
     prove if is_exact {
       every j in 0..entry.peaks.size { window.start <= j < window.end or grid.gain(i, j) == 0 }
     }
@@ -97,7 +97,7 @@ pub fn best_pairing(
         ends_before(links, best[n].last_link, if n <= j { i } else { i + 1 }, n)
       }
 
-      invariant if slack == 0.0 {
+      invariant if up_to is none {
         every link in links {
           is_within_tolerance(link.pair, query, entry, tolerance, shift)
         }
@@ -106,7 +106,7 @@ pub fn best_pairing(
       if entry.weights[j] == 0 { continue }
       longer = Chain {
         agreement: best[j].agreement + query.weights[i] * entry.weights[j],
-        total_gap: best[j].total_gap + (peak.position - positions[j]).abs(),
+        total_gap: best[j].total_gap + (peak.position - sweeps[j].low).abs(),
         last_link: links.size,
       }
 
@@ -188,32 +188,34 @@ spec fn keeps_order(shift: Distance) -> Bool {
   if shift is :relative(fraction) { fraction.abs() < 1.0 } else { shift.value().is_finite() }
 }
 
-spec fn are_ascending(positions: [F64]) -> Bool {
-  every later in 0..positions.size {
-    every earlier in 0..=later { positions[earlier] <= positions[later] }
+spec fn are_ascending(sweeps: [Sweep]) -> Bool {
+  every later in 0..sweeps.size {
+    every earlier in 0..=later {
+      sweeps[earlier].low <= sweeps[later].low and sweeps[earlier].high <= sweeps[later].high
+    }
   }
 }
 
 // A run of an entry's peaks.
-data Window { start: Size, end: Size }
+internal data Window { start: Size, end: Size }
 
-// Finds the peaks that are within a width of a query's position, by walking from a nearby index.
-fn find_partners(position: F64, others: [F64], width: F64, near: Size) -> Window {
+// Finds the peaks that come within a width of a query's position, by walking from a nearby index.
+internal fn find_partners(position: F64, others: [Sweep], width: F64, near: Size) -> Window {
   claim result.start <= result.end
   claim every at in result.start..result.end {
-    at < others.size and (position - others[at]).abs() <= width
+    at < others.size and others[at].comes_within(width, position)
   }
 
   claim if position.is_finite() and width >= 0.0 and are_ascending(others) {
     every at, other in others {
-      if (position - other).abs() <= width { result.start <= at < result.end }
+      if other.comes_within(width, position) { result.start <= at < result.end }
     }
   }
 
   var start = near
-  while start > 0 and position - others[start - 1] <= width { start -= 1 }
-  while start < others.size and position - others[start] > width { start += 1 }
+  while start > 0 and position - others[start - 1].high <= width { start -= 1 }
+  while start < others.size and position - others[start].high > width { start += 1 }
   var end = start
-  while end < others.size and (position - others[end]).abs() <= width { end += 1 }
+  while end < others.size and others[end].comes_within(width, position) { end += 1 }
   Window { start, end }
 }

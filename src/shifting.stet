@@ -4,8 +4,9 @@
 // the allowed shifts into spans, in each of which the same pairs are possible, and trying one shift
 // from each span is as good as trying them all.
 
-import ./distance { Distance, is_length, is_shift_limit, is_within, reach }
-import ./pairing { Pair, Pairing, best_pairing }
+import ./distance { Distance, is_length, is_shift_limit, is_within, reach, sweep }
+import ./floats { lowest_passing }
+import ./pairing { Pair, Pairing, Window, best_pairing, find_partners }
 import ./peak_list { PeakList }
 import ./rules {
   agreement_of, are_in_order, has_strength, is_allowed_shift, is_unbeaten, is_within_tolerance,
@@ -72,8 +73,8 @@ pub fn best_shifted_pairing(
   best
 }
 
-// No pairing in these consecutive spans agrees better than the best one at their middle does, with
-// the tolerance widened to cover them all.
+// No pairing in these consecutive spans agrees better than the best one in which each pair may take
+// its own shift from among them.
 fn group_bound(
   query: PeakList,
   entry: PeakList,
@@ -83,15 +84,8 @@ fn group_bound(
 ) -> Int {
   proved require is_length(tolerance)
 
-  (low, high) = (spans[0].low, spans[spans.size - 1].high)
-  farthest = max(-entry.peaks[0].position, entry.peaks[entry.peaks.size - 1].position)
-  middle = limit.with_value(halfway(low, high))
-  movement = reach(limit.with_value(high / 2.0 - low / 2.0), farthest)
-
-  // This is far more than rounding can add to a movement, or to a gap that's within tolerance.
-  extent = farthest + reach(limit, farthest)
-  rounding = 1e-12 * (extent + reach(tolerance, extent))
-  best_pairing(query, entry, tolerance, middle, slack: movement + rounding).agreement
+  (low, high) = (limit.with_value(spans[0].low), limit.with_value(spans[spans.size - 1].high))
+  best_pairing(query, entry, tolerance, low, up_to: high).agreement
 }
 
 spec fn Span.is_inside(self, most: F64) -> Bool { @low.abs() <= most and @high.abs() <= most }
@@ -109,24 +103,20 @@ fn edges(query: PeakList, entry: PeakList, tolerance: Distance, limit: Distance)
   claim every edge in result { edge.shift.abs() <= limit.value() }
 
   most = limit.value()
-  var found = List<Edge>()
+  sweeps = entry.peaks.map(peak => sweep(limit.with_value(-most), limit, peak.position))
+  var found = List<Edge>(), window = Window { start: 0, end: 0 }
   for i, peak in query.peaks {
     invariant every edge in found { edge.shift.abs() <= most }
 
     width = reach(tolerance, peak.position)
-    start = entry.peaks.partition_point(other => {
-      peak.position - other.position - width > reach(limit, other.position)
-    })
-
-    for j in start..entry.peaks.size {
+    window = find_partners(peak.position, sweeps, width, near: window.start)
+    for j in window.start..window.end {
       invariant every edge in found { edge.shift.abs() <= most }
 
-      position = entry.peaks[j].position
-      gap = peak.position - position
-      if gap + width < -reach(limit, position) { break }
       agreement = query.weights[i] * entry.weights[j]
       if agreement == 0 { continue }
-      (low, high) = shifts_that_close(gap, width, limit.unit_at(position), most)
+      position = entry.peaks[j].position
+      (low, high) = shifts_that_pair(peak.position, position, width, limit) else continue
       found.push(Edge { shift: low, change: agreement })
       found.push(Edge { shift: high, change: -agreement })
     }
@@ -136,16 +126,40 @@ fn edges(query: PeakList, entry: PeakList, tolerance: Distance, limit: Distance)
   found
 }
 
-// The lowest and highest allowed shifts that bring a gap within a width, given that some shift
-// does.
-fn shifts_that_close(gap: F64, width: F64, unit: F64, most: F64) -> (F64, F64) {
-  proved require not gap.is_nan(), width.is_finite(), unit.is_finite(), most >= 0.0
-  claim result.0.abs() <= most and result.1.abs() <= most
+// The lowest and highest allowed shifts that move a position to within a width of a target. They're
+// exact to the last bit, since a pairing may hold only where two such intervals just touch.
+fn shifts_that_pair(target: F64, position: F64, width: F64, limit: Distance) -> (F64, F64)? {
+  proved require is_shift_limit(limit)
+  claim if result is some((low, high)) { -limit.value() <= low <= high <= limit.value() }
 
-  // A relative shift doesn't move a peak at 0, so one that's in reach is always in reach.
-  if unit == 0.0 { return (-most, most) }
-  (a, b) = ((gap - width) / unit, (gap + width) / unit)
-  (min(a, b).clamp(-most, most), max(a, b).clamp(-most, most))
+  // A higher relative shift moves a negative position down, so its gaps are measured that way.
+  direction = F64(1.0).copysign(limit.unit_at(position))
+  near_low = guess_edge(target, position, -width * direction, limit)
+  low = try lowest_passing(limit.value(), near_low, value => {
+    (target - limit.with_value(value).move(position)) * direction <= width
+  })
+
+  near_high = guess_edge(target, position, width * direction, limit)
+  negated_high = try lowest_passing(limit.value(), -near_high, negated => {
+    (target - limit.with_value(-negated).move(position)) * direction >= -width
+  })
+
+  if low <= -negated_high { (low, -negated_high) } else { none }
+}
+
+// Guesses the shift at which a position comes to this offset from a target. Only speed depends on
+// the guess. Results are rounded to the nearest float, so they change halfway between two.
+fn guess_edge(target: F64, position: F64, offset: F64, kind: Distance) -> F64 {
+  edge = target + offset
+  is_inside = (edge - target).abs() <= offset.abs()
+  across = edge.nextafter(if is_inside { F64.infinity().copysign(offset) } else { target })
+  movement = (edge - position) + (across - edge) / 2.0
+  if kind is :absolute(_) { return movement }
+
+  // A fraction is rounded too, as it's added to 1.
+  fraction = movement / position
+  spacing = if fraction < 0.0 { F64.epsilon() / 2.0 } else { F64.epsilon() }
+  ((fraction / spacing).floor() + 0.5) * spacing
 }
 
 fn spans_between(sorted: [Edge]) -> List<Span> {

@@ -111,8 +111,10 @@ table Resolution | step: F64 {
 
 fn stepped_list(edit rng: random.Rng, resolution: Resolution) -> PeakList {
   size = 1 + rng.below(12)
-  PeakList.of(List.filled_by(size, _ => (F64(rng.below(41) - 20) * resolution.step, rng.float())))
+  PeakList.of(List.filled_by(size, _ => (resolution.position(edit rng), rng.float())))
 }
+
+fn Resolution.position(self, edit rng: random.Rng) -> F64 { F64(rng.below(41) - 20) * @step }
 
 fn Resolution.distance(self, is_relative: Bool, steps: Int) -> Distance {
   if is_relative { :relative(F64(steps) / 20.0) } else { :absolute(F64(steps) * @step) }
@@ -124,6 +126,18 @@ test "no allowed shift scores better, however the positions round" (
   width: Width,
   most: Width,
 ) {
+  expect_no_better_step(seed, width, most)
+}
+
+test "a group of shifts isn't ruled out by a bound that overflows" {
+  expect_no_better_step(
+    3,
+    Width { is_relative: true, steps: 0 },
+    Width { is_relative: false, steps: 5 },
+  )
+}
+
+fn expect_no_better_step(seed: u32, width: Width, most: Width) {
   var rng = random.new(seed)
   for resolution in Resolution.all {
     (query, entry) = (stepped_list(edit rng, resolution), stepped_list(edit rng, resolution))
@@ -133,6 +147,20 @@ test "no allowed shift scores better, however the positions round" (
     for steps in -most.steps..=most.steps {
       shift = resolution.distance(most.is_relative, steps)
       expect tabled_score(query, entry, tolerance, shift) <= found.score + rounding
+    }
+  }
+}
+
+test "a pair's interval of shifts is exact to the last bit" (seed: u32, width: Width, most: Width) {
+  var rng = random.new(seed)
+  for resolution in Resolution.all {
+    (target, position) = (resolution.position(edit rng), resolution.position(edit rng))
+    tolerance = resolution.distance(width.is_relative, width.steps)
+    limit = resolution.distance(most.is_relative, most.steps)
+    (low, high) = shifts_that_pair(target, position, reach(tolerance, target), limit) else continue
+    for value in [low.nextafter(-limit.value()), low, high, high.nextafter(limit.value())] {
+      is_paired = is_close(tolerance, target, moved(position, limit.with_value(value)))
+      expect is_paired == (low <= value <= high)
     }
   }
 }

@@ -1,0 +1,27 @@
+// Finds the exact float at which a condition changes, where a formula could be rounded to either
+// side of it.
+
+// The lowest float from -most to most that passes a test, given that all those above it pass too.
+// Any guess gives the same answer, but a close one takes fewer tries.
+pub fn lowest_passing(most: F64, guess: F64, passes: fn(F64) -> Bool) -> F64? {
+  proved require most.is_finite(), most >= 0.0
+  claim if result is some(value) { value.abs() <= most }
+
+  (first, last) = ((-most.abs()).ordered_bits(), most.abs().ordered_bits())  // It may be -0.
+  var failing = first - 1, passing = last + 1
+  var next = guess.ordered_bits().clamp(first, last), stride: u64 = 1
+
+  // Strides lengthen until one crosses the answer, and from then on they halve what's left.
+  while passing - failing > 1 {
+    invariant first - 1 <= failing < passing <= last + 1
+    invariant passing - failing <= 1 or (failing < next < passing and stride > 0)
+
+    has_passed = passes(F64.from_ordered_bits(next))
+    if has_passed { passing = next } else { failing = next }
+    stride = min(stride, (passing - failing) / 2)
+    next = if has_passed { passing - stride } else { failing + stride }
+    stride *= 2
+  }
+
+  if passing > last { none } else { F64.from_ordered_bits(passing) }
+}

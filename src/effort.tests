@@ -1,7 +1,7 @@
 // Limits the work of a comparison by counting its pairings, which doesn't depend on the machine.
 import random
 import ./comparison { Matching, compare }
-import ./model { shifted }
+import ./model { Width, shifted }
 import ./pairing { best_pairing }
 import ./peak_list { PeakList }
 
@@ -21,4 +21,21 @@ fn score_of_shifted_copy() -> F64 {
 
 test "a perfect match isn't paired again at every shift that ties with it" {
   expect score_of_shifted_copy() == 1.0
+}
+
+// The copy is within tolerance as it stands, so no shift agrees better, and thousands may tie. The
+// limit is in proportion to the square root of the number of pairs.
+fn score_of_near_copy(seed: u32, width: Width, most: Width) -> F64 {
+  tested claim best_pairing.calls.size <= 3 * near_copy_size
+
+  entry = dense_list(seed, near_copy_size)
+  tolerance = width.distance()
+  query = shifted(entry, tolerance.with_value(tolerance.value() * F64(seed % 3) / 8.0))
+  compare(query, entry, Matching.new(tolerance, most.shift_limit())).score
+}
+
+const near_copy_size = 60
+
+test "ties cost few pairings, with any tolerance and limit" (seed: u32, width: Width, most: Width) {
+  expect score_of_near_copy(seed, width, most) == 1.0
 }

@@ -47,7 +47,7 @@ pub fn best_shifted_pairing(
     invariant every other in waiting.unordered() { other.is_inside(limit.value()) }
     invariant is_unbeaten(best.agreement, query, entry, tolerance, :absolute(0.0))
 
-    if (span.bound, -span.least_shift()) <= (i128(best.agreement), -least_shift) { break }
+    if not span.would_win(span.bound, best, least_shift) { break }
 
     // Their own bounds usually rule out all but a few spans, but not where crowded peaks compete
     // for partners. Then it pays to rule out a whole group of neighboring spans with one pairing.
@@ -57,13 +57,13 @@ pub fn best_shifted_pairing(
         group_bound(query, entry, tolerance, limit, spans[start..].first_items(group_size))
       })
 
-      if bound < best.agreement { continue }
+      if not span.would_win(bound, best, least_shift) { continue }
     }
 
     shift = limit.with_value(halfway(span.low, span.high))
     prove span.is_inside(limit.value())
     found = best_pairing(query, entry, tolerance, shift)
-    if (found.agreement, -span.least_shift()) > (best.agreement, -least_shift) {
+    if span.would_win(found.agreement, best, least_shift) {
       best = found
       least_shift = span.least_shift()
     }
@@ -91,6 +91,11 @@ fn group_bound(
 spec fn Span.is_inside(self, most: F64) -> Bool { @low.abs() <= most and @high.abs() <= most }
 
 fn Span.least_shift(self) -> F64 { max(max(@low, -@high), 0.0) }
+
+// Whether this agreement, in this span, would beat the best pairing so far and the shift it needs.
+fn Span.would_win(self, agreement: i128, best: Pairing, least_shift: F64) -> Bool {
+  (agreement, -@least_shift()) > (i128(best.agreement), -least_shift)
+}
 
 fn is_more_promising(a: Span, b: Span) -> Bool {
   a.bound > b.bound or (a.bound == b.bound and a.least_shift() < b.least_shift())

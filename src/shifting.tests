@@ -41,6 +41,20 @@ test "the shift favors strong pairs, as far as the tolerance and the limit allow
   expect found.pairs.size == 2 and found.shift.value().is_near(expected, rounding)
 }
 
+test "the shift is fitted however large or small the positions are" {
+  unit = each(1e144, 1e300, 1e-170, 1e-200)
+  (query, entry) = (at([10.2 * unit]), at([10.0 * unit]))
+  relative = compare(query, entry, Matching.new(:relative(0.05), :relative(0.1)))
+  absolute = compare(query, entry, Matching.new(:absolute(unit), :absolute(unit)))
+  expect relative.shift.value().is_near(0.02, 1e-12)
+  expect (absolute.shift.value() / unit).is_near(0.2, 1e-12)
+}
+
+test "a fit that's far past the limit gives the limit" {
+  matching = Matching.new(:absolute(2.0), max_shift: :relative(0.1))
+  expect compare(at([1.0]), at([each(1e-20, 1e-320)]), matching).shift == :relative(0.1)
+}
+
 test "a pairing that holds at just one shift is found" {
   found = best_shifted_pairing(at([12.0, 21.0]), at([10.0, 20.0]), :absolute(0.5), :absolute(5.0))
   expect found.pairs.size == 2 and found.shift.value().is_near(1.5, 1e-12)

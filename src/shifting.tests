@@ -266,6 +266,34 @@ test "no allowed shift beside the reported one fits its pairs better" (
   }
 }
 
+type Doublings = Int where -900 <= it <= 1000
+
+test "the unit of position changes nothing but an absolute shift" (
+  seed: u32,
+  width: Width,
+  most: Width,
+  doublings: Doublings,
+) {
+  var rng = random.new(seed)
+  (query, entry) = (crowded_list(edit rng), crowded_list(edit rng))
+  (tolerance, limit) = (narrowed(width, edit rng), most.shift_limit())
+  var expected = compare(query, entry, Matching.new(tolerance, limit))
+
+  // A power of two rounds nothing.
+  factor = F64(1.0).ldexp(doublings)
+  expected.shift = converted(expected.shift, factor)
+  matching = Matching.new(converted(tolerance, factor), converted(limit, factor))
+  expect compare(stretched(query, factor), stretched(entry, factor), matching) == expected
+}
+
+fn converted(length: Distance, factor: F64) -> Distance {
+  if length is :absolute(value) { :absolute(value * factor) } else { length }
+}
+
+fn stretched(list: PeakList, factor: F64) -> PeakList {
+  PeakList.of(list.peaks.map(peak => (peak.position * factor, peak.strength)))
+}
+
 fn misfit(pairs: [(Peak, Peak)], shift: Distance) -> F64 {
   pairs.sum(((a, b)) => a.strength * b.strength * (a.position - moved(b.position, shift)).powi(2))
 }

@@ -194,16 +194,16 @@ fn centered_shift(
   tolerance: Distance,
   limit: Distance,
 ) -> Distance {
-  proved require is_length(tolerance)
+  proved require is_length(tolerance), is_shift_limit(limit)
   claim if is_allowed_shift(found.shift, limit) { is_allowed_shift(result, limit) }
   claim identical(result, found.shift)
     or every pair in found.pairs { is_within_tolerance(pair, query, entry, tolerance, result) }
 
-  var good = found.shift
-  var bad = least_squares_shift(query, entry, found.pairs, limit) else return good
+  ideal = least_squares_shift(query, entry, found.pairs, limit) else return found.shift
+  var good = found.shift, bad = ideal.clamp(-limit.value(), limit.value())
 
-  // The ideal shift may be over the limit, or pull a weak pair out of tolerance. Bisection finds
-  // the nearest that doesn't, where a formula could be rounded to the wrong side of the edge.
+  // The ideal shift may pull a weak pair out of tolerance. Bisection finds the nearest that
+  // doesn't, where a formula could be rounded to the wrong side of the edge.
   var value = bad
   for _ in 0..bisections {
     invariant identical(good, found.shift)
@@ -239,19 +239,29 @@ fn all_fit(
   })
 }
 
-// Weighs each pair by its agreement. Returns none if no shift moves any pair, or the sums overflow.
+// Weighs each pair by its agreement. Returns none if no shift moves any pair.
 fn least_squares_shift(query: PeakList, entry: PeakList, pairs: [Pair], kind: Distance) -> F64? {
+  var farthest = 0.0, greatest_unit = 0.0
+  for pair in pairs {
+    (target, position) = (query.peaks[pair.query].position, entry.peaks[pair.entry].position)
+    farthest = max(farthest, max(target.abs(), position.abs()))
+    greatest_unit = max(greatest_unit, kind.unit_at(position).abs())
+  }
+
+  if greatest_unit == 0.0 { return none }
+
+  // Scaling to about 1 keeps the sums from overflowing or vanishing. Powers of two round nothing.
+  (gap_exponent, unit_exponent) = (farthest.frexp().1, greatest_unit.frexp().1)
   var pull = 0.0, total = 0.0
   for pair in pairs {
-    position = entry.peaks[pair.entry].position
-    unit = kind.unit_at(position)
+    (target, position) = (query.peaks[pair.query].position, entry.peaks[pair.entry].position)
+    unit = kind.unit_at(position).ldexp(-unit_exponent)
     weight = F64(query.weights[pair.query] * entry.weights[pair.entry])
-    pull += weight * unit * (query.peaks[pair.query].position - position)
+    pull += weight * unit * (target.ldexp(-gap_exponent) - position.ldexp(-gap_exponent))
     total += weight * unit * unit
   }
 
-  shift = pull / total
-  if shift.is_finite() { shift } else { none }
+  (pull / total).ldexp(gap_exponent - unit_exponent)
 }
 
 // Halving first avoids an overflow, but among the tiniest floats it can round past either end.

@@ -126,6 +126,14 @@ test "an amount needn't fit if its match is too faint to be good" {
   expect mixture.components.size == 1 and mixture.unexplained == [query.peaks[1]]
 }
 
+test "an amount needn't fit if it would remove next to nothing from a strong peak" {
+  var library = library_of([[(1, 1), (2, 1), (3, 1)]])
+  library.add("absent", PeakList.of([(7.0, 1e9), (8.0, 1e9)]))
+  query = PeakList.of([(1.0, 1.0), (2.0, 1.0), (3.0, 1.0), (7.0, 1.0), (8.0, 1e-300)])
+  mixture = library.explain(query, Matching.new(:absolute(0.0)))
+  expect mixture.components.map(found => found.index) == [0]
+}
+
 // Follows the steps of `explain`, and at each has the model list the good matches.
 fn expect_best_steps(
   library: Library,

@@ -1,6 +1,7 @@
 // Scales queries in which rounding matters: they have faint peaks beside strong ones, and strengths
 // that nearly tie.
 import ./comparison { Matching, compare }
+import ./library { CantExplain, Library }
 import ./mixture_model { Blend, anything, blend, delicate_strength, drawn_thresholds, subtracted }
 import ./model { Scale, Width, plain_score, rounding, tabled_score }
 import ./peak_list { PeakList, greatest_strength }
@@ -60,6 +61,36 @@ test "a power of two rounds nothing, so it changes only a mixture's strengths" (
     for edit peak in expected.unexplained { peak.strength *= factor }
     expect library.explain(scaled(query, factor), matching, thresholds) == expected
   }
+}
+
+// Four times this many doublings take an amount to about the end of a float's range.
+type Stretch = Int where 230 <= it <= 290
+
+test "in any units, explain fails just when a component's amount doesn't fit" (
+  seed: u32,
+  stretch: Stretch,
+  is_upward: Bool,
+) {
+  Blend { library, query } = blend(seed, delicate_strength)
+  (matching, thresholds) = (Matching.new(:absolute(0.0)), drawn_thresholds(seed))
+  factor = F64(1.0).ldexp(if is_upward { 2 * stretch } else { -2 * stretch })
+  var converted = Library.new()
+  for entry in library.entries { converted.add(entry.label, scaled(entry.list, 1.0 / factor)) }
+
+  var expected = library.explain(query, matching, thresholds).components
+  for edit found in expected { found.amount = found.amount * factor * factor }
+  unfit =
+    expected.first_where(found => not (F64.smallest_normal() <= found.amount < F64.infinity()))
+  mixture = converted.explain(
+    scaled(query, factor),
+    matching,
+    thresholds,
+  ) catch CantExplain(problem) {
+    expect unfit is some(found) and problem == :amount_out_of_range(found.index)
+    return
+  }
+
+  expect unfit is none and mixture.components == expected
 }
 
 test "scaling faint peaks and near ties keeps the score of each step" (

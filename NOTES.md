@@ -26,4 +26,4 @@
 - A peak that one component has used up counts as missing for the later ones.
 - A subtraction removes a peak if it would leave at most a billionth of it, or at most 1e-13 of the query's strongest peak.
 - A value within a millionth part of its threshold meets it, so that rounding doesn't turn away one that's exactly there.
-- An amount doesn't fit in a float if it's infinite, or so small (under about 2e-308) that it loses digits. That's no failure if the query's paired peaks couldn't meet `min_share` anyway.
+- An amount doesn't fit in a float if it's infinite, or so small (under about 2e-308) that it loses digits. That's a failure only for an entry that would have been a component.

@@ -10,7 +10,7 @@ import ./rules {
   are_different_entries, are_ranked, is_fair_component, is_fair_pairing, is_good_match, is_paired,
   is_remainder_of, keeps_unpaired,
 }
-import ./subtraction { fitted_amount, share_removed, subtract }
+import ./subtraction { explained_parts, fitted_amount, share_removed, subtract }
 
 pub data Entry { label: Text, list: PeakList }
 pub type Library { pub readonly entries: List<Entry> }

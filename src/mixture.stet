@@ -148,8 +148,8 @@ fn Library.first_good_step(
 
     // Smaller floats lose digits, so what they left behind would depend on the query's scale.
     if not (amount.is_finite() and amount >= F64.smallest_normal()) {
-      greatest_share = query.fraction_in(pairs.map(pair => before.peaks[pair.query]))
-      if meets(greatest_share, thresholds.min_share) { fail :amount_out_of_range(index) }
+      explained = query.fraction_in(explained_parts(before, entry, pairs))
+      if meets(explained, thresholds.min_share) { fail :amount_out_of_range(index) }
       continue
     }
 

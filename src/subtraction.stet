@@ -4,16 +4,32 @@ import ./pairing { Pair }
 import ./peak_list { Peak, PeakList, greatest_strength }
 import ./rules { is_paired, is_remainder_of }
 
-// Returns the factor that takes the entry's strengths to the query's, which is a weighted median of
-// the pairs' ratios. A mean or a least-squares fit would be inflated by every peak that another
-// component shares. At the ends of a float's range, the result may be 0 or infinite.
+// Returns the factor that takes the entry's strengths to the query's. At the ends of a float's
+// range, it may be 0 or infinite.
 pub fn fitted_amount(query: PeakList, entry: PeakList, pairs: [Pair]) -> F64 {
+  median = median_pair(query, entry, pairs)
+  query.peaks[median.query].strength / entry.peaks[median.entry].strength
+}
+
+// The part of each paired peak that the fitted amount explains, even if no float holds that amount.
+pub fn explained_parts(query: PeakList, entry: PeakList, pairs: [Pair]) -> List<Peak> {
+  median = median_pair(query, entry, pairs)
+  pairs.map(pair => {
+    proportion = entry.peaks[pair.entry].strength / entry.peaks[median.entry].strength
+    peak = query.peaks[pair.query]
+    Peak { ..peak, strength: min(peak.strength, query.peaks[median.query].strength * proportion) }
+  })
+}
+
+// The pair whose ratio of strengths is the weighted median. A mean or a least-squares fit would be
+// inflated by every peak that another component shares.
+fn median_pair(query: PeakList, entry: PeakList, pairs: [Pair]) -> Pair {
   require not pairs.is_empty()
 
   // Strong peaks are measured better. The square root keeps one from outvoting all the others.
-  var votes = pairs.map(pair => Vote {
-    ratio: query.peaks[pair.query].strength / entry.peaks[pair.entry].strength,
-    weight: entry.peaks[pair.entry].strength.sqrt(),
+  var votes = pairs.map(pair => {
+    (ours, theirs) = (query.peaks[pair.query].strength, entry.peaks[pair.entry].strength)
+    Vote { pair, ratio: unbounded_ratio(ours, theirs), weight: theirs.sqrt() }
   })
 
   votes.sort_by(vote => vote.ratio)
@@ -23,13 +39,20 @@ pub fn fitted_amount(query: PeakList, entry: PeakList, pairs: [Pair]) -> F64 {
   var counted = 0.0
   for vote in votes[..votes.size - 1] {
     counted += vote.weight
-    if counted >= half { return vote.ratio }
+    if counted >= half { return vote.pair }
   }
 
-  votes[votes.size - 1].ratio
+  votes[votes.size - 1].pair
 }
 
-data Vote { ratio: F64, weight: F64 }
+data Vote { pair: Pair, ratio: (Int, F64), weight: F64 }
+
+// A ratio as its exponent and its mantissa, which keep their order where a float would overflow.
+fn unbounded_ratio(a: F64, b: F64) -> (Int, F64) {
+  (top, bottom) = (a.frexp(), b.frexp())
+  (mantissa, carry) = (top.0 / bottom.0).frexp()
+  (top.1 - bottom.1 + carry, mantissa)
+}
 
 // Takes an amount of the entry from the paired peaks of `before`, which is what's left of the
 // query.

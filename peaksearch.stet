@@ -39,5 +39,8 @@ pub type Pair = pairing.Pair
 
 // Pairs the peaks of two lists in order, for the greatest agreement, and scores that from 0 to 1.
 pub fn compare(query: PeakList, entry: PeakList, matching: Matching) -> Comparison {
+  // This passes on everything that's proved of the real function.
+  claim identical(result, comparison.compare(query, entry, matching))
+
   comparison.compare(query, entry, matching)
 }

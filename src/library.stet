@@ -8,17 +8,23 @@ import ./pairing { Pair }
 import ./peak_list { Peak, PeakList }
 import ./rules {
   are_different_entries, are_ranked, is_fair_component, is_fair_pairing, is_good_match, is_paired,
-  is_remainder_of, keeps_unpaired,
+  is_remainder_of, keeps_unpaired, outranks,
 }
 import ./subtraction { explained_parts, fitted_amount, share_removed, subtract }
 
 pub data Entry { label: Text, list: PeakList }
 pub type Library { pub readonly entries: List<Entry> }
 
-pub fn Library.new() -> Library { Library { entries: [] } }
+pub fn Library.new() -> Library {
+  claim result.entries.is_empty()
+
+  Library { entries: [] }
+}
 
 // Entries may share a label, as several measurements of one thing do.
 pub fn Library.add(edit self, take label: Text, take list: PeakList) {
+  claim identical(@entries, old @entries + [Entry { label: old label, list: old list }])
+
   @entries.push(Entry { label, list })
 }
 
@@ -47,12 +53,12 @@ pub fn Library.search(self, query: PeakList, matching: Matching, top: Size? = no
   claim are_ranked(result)
   claim if top is some(count) { result.size <= count }
 
-  // An entry that has pairs is left out only when the top is full of ones that are as good.
+  // An entry that has pairs is left out only when the top is full of ones that rank above it.
   claim every index, entry in @entries {
     found = compare(query, entry.list, matching)
     found.pairs.is_empty()
       or result.any(hit => hit.index == index)
-      or (top == result.size and result.all(hit => hit.score >= found.score))
+      or (top == result.size and result.all(hit => outranks(hit, found.score, index)))
   }
 
   var hits = List<Hit>()

@@ -62,6 +62,11 @@ internal fn PeakList.of_checked(take sorted: List<Peak>) -> PeakList {
 
 // The same as `new`, from (position, strength) tuples.
 pub fn PeakList.of(peaks: [(F64, F64)]) -> PeakList fails BadPeak {
+  spec named = peaks.map(peak => Peak { position: peak.0, strength: peak.1 })
+
+  claim succeeds == peaks.all(peak => peak.0.is_finite() and peak.1.is_finite() and peak.1 >= 0.0)
+  claim if succeeds { is_permutation(result.peaks, named) }
+
   PeakList.new(peaks.map(((position, strength)) => Peak { position, strength }))
 }
 

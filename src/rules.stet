@@ -101,9 +101,13 @@ pub spec fn are_ranked(hits: [Hit]) -> Bool {
   every later in 0..hits.size {
     every earlier in 0..later {
       (a, b) = (hits[earlier], hits[later])
-      a.index != b.index and (a.score > b.score or (a.score == b.score and a.index < b.index))
+      a.index != b.index and outranks(a, b.score, b.index)
     }
   }
+}
+
+pub spec fn outranks(hit: Hit, score: F64, index: Int) -> Bool {
+  hit.score > score or (hit.score == score and hit.index < index)
 }
 
 pub spec fn is_fair_component(

@@ -80,6 +80,7 @@ pub fn Library.explain(
       identical(result.unexplained, rest.peaks.filter(peak => peak.strength > 0.0))
         and is_remainder_of(rest.peaks, query.peaks)
         and keeps_unpaired(rest.peaks, query.peaks, result.components)
+        and are_subtracted(rest.peaks, query.peaks, result.components, @entries)
     }
   }
 
@@ -88,6 +89,7 @@ pub fn Library.explain(
   while components.size < (thresholds.max_components else @entries.size) {
     invariant is_remainder_of(left.peaks, query.peaks)
     invariant keeps_unpaired(left.peaks, query.peaks, components)
+    invariant are_subtracted(left.peaks, query.peaks, components, @entries)
     invariant every found in components {
       is_fair_component(found, @entries, query, matching) and is_good_match(found, thresholds)
     }
@@ -126,12 +128,17 @@ fn Library.first_good_step(
   before: PeakList,
   thresholds: Thresholds,
 ) -> Step? fails CantExplain {
+  proved require is_remainder_of(before.peaks, query.peaks)
   claim never fails :bad_threshold
   claim if succeeds and result is some(step) { is_remainder_of(step.left.peaks, before.peaks) }
   claim if succeeds and result is some(step) {
     every at, peak in before.peaks {
       identical(step.left.peaks[at], peak) or is_paired(at, step.component.pairs)
     }
+  }
+
+  claim if succeeds and result is some(step) {
+    are_subtracted(step.left.peaks, query.peaks, [step.component], @entries)
   }
 
   claim if succeeds and result is some(step) {

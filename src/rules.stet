@@ -146,6 +146,34 @@ pub spec fn is_remainder_of(after: [Peak], before: [Peak]) -> Bool {
   }
 }
 
+// Each paired peak has lost at least this amount of its partner, or else all that it had.
+pub spec fn has_lost(
+  after: [Peak],
+  before: [Peak],
+  entry: PeakList,
+  pairs: [Pair],
+  amount: F64,
+) -> Bool {
+  every pair in pairs {
+    after.get(pair.query) is some(left)
+      and before.get(pair.query) is some(whole)
+      and entry.peaks.get(pair.entry) is some(partner)
+      and (left.strength == 0.0 or left.strength <= whole.strength - amount * partner.strength)
+  }
+}
+
+pub spec fn are_subtracted(
+  after: [Peak],
+  before: [Peak],
+  components: [Component],
+  entries: [Entry],
+) -> Bool {
+  every found in components {
+    entries.get(found.index) is some(entry)
+      and has_lost(after, before, entry.list, found.pairs, found.amount)
+  }
+}
+
 // Subtracting the components has changed no peak that they don't pair.
 pub spec fn keeps_unpaired(after: [Peak], before: [Peak], components: [Component]) -> Bool {
   after.size == before.size and every at in 0..after.size {

@@ -2,7 +2,7 @@
 
 import ./pairing { Pair }
 import ./peak_list { Peak, PeakList, greatest_strength }
-import ./rules { is_paired, is_remainder_of }
+import ./rules { has_lost, is_paired, is_remainder_of }
 
 // Returns the factor that takes the entry's strengths to the query's. At the ends of a float's
 // range, it may be 0 or infinite.
@@ -64,16 +64,21 @@ pub fn subtract(
   amount: F64,
 ) -> PeakList {
   require amount.is_finite(), amount > 0.0
+  proved require is_remainder_of(before.peaks, query.peaks)
   claim is_remainder_of(result.peaks, before.peaks)
+  claim has_lost(result.peaks, query.peaks, entry, pairs, amount)
   claim every at, peak in before.peaks { identical(result.peaks[at], peak) or is_paired(at, pairs) }
 
   strongest = greatest_strength(query.peaks)
   var peaks = copy before.peaks
-  for pair in pairs {
+  for done, pair in pairs {
     invariant is_remainder_of(peaks, before.peaks)
+    invariant has_lost(peaks, query.peaks, entry, pairs[..done], amount)
 
     taken = amount * entry.peaks[pair.entry].strength
-    peaks[pair.query].strength = remainder(before.peaks[pair.query].strength, taken, strongest)
+    strength = peaks[pair.query].strength
+    prove strength - taken <= query.peaks[pair.query].strength - taken
+    peaks[pair.query].strength = remainder(strength, taken, strongest)
   }
 
   PeakList.of_checked(peaks)

@@ -50,7 +50,7 @@ demo/main.stet diagnoses a pump, with a relative tolerance and shift. Build it w
 | `library.search(query, matching, top)` | Returns a hit for each entry that has a pair, best first, or just the `top` few. A hit has a `label`, an `index`, and what `compare` returns. |
 | `library.explain(query, matching, thresholds)` | Returns `components` and the `unexplained` peaks. Fails with `CantExplain` if a threshold isn't from 0 to 1, or an amount doesn't fit in a float. |
 
-**The score** is the cosine of the two lists, from 0 to 1 and good to about eight places. Unpaired peaks on either side lower it, and strong peaks count most. To give weak peaks more say in a search, pass the square roots of the strengths.
+**The score** is the cosine of the two lists, from 0 to 1. It's good to about eight places for lists of 100 peaks, and seven for 10,000. Unpaired peaks on either side lower it, and strong peaks count most. To give weak peaks more say in a search, pass the square roots of the strengths.
 
 **A relative tolerance** is a fraction of the query peak's position, so 5 ppm is `:relative(5e-6)`.
 

@@ -40,6 +40,16 @@ test "the score is the best cosine of any pairing" (a: Sketch, b: Sketch, width:
   expect found.score.is_near(plain_score(query, entry, found.pairs), rounding)
 }
 
+test "a score's error grows only with the square root of the number of peaks" {
+  size = each(100, 10_000)
+
+  // Each faint peak is rounded up to the least weight, so their errors all add up.
+  query = PeakList.of(List.filled_by(size, at => (F64(at), if at == 0 { 1.0 } else { 1e-30 })))
+  entry = PeakList.of(List.filled_by(size, at => (F64(at), 1.0)))
+  found = compare(query, entry, Matching.new(:absolute(0.0)))
+  expect found.score.is_near(1.0 / F64(size).sqrt(), 1e-9 * F64(size).sqrt())
+}
+
 test "scaling a query leaves its score unchanged" (
   a: Sketch,
   b: Sketch,

@@ -1,8 +1,8 @@
 import random
 import ./comparison { Matching, compare }
 import ./model {
-  Sketch, Width, all_pairings, best_score, drawn, is_close, moved, plain_score, rounding, shifted,
-  tabled_score, telling_shifts,
+  Sketch, Steps, Width, all_pairings, best_score, drawn, is_close, moved, plain_score, rounding,
+  shifted, tabled_score, telling_shifts,
 }
 import ./peak_list { Peak }
 
@@ -215,7 +215,7 @@ test "of a long list's best pairings, the one that needs the least shift wins" (
   width: Width,
   most: Width,
 ) {
-  // With no tolerance a pairing holds at one exact shift, and rounding decides who can find it.
+  // With no tolerance a pairing holds at one exact shift, which the model's nudges step over.
   if width.steps == 0 { return }
   var rng = random.new(seed)
   query = long_list(edit rng, has_ties: true)
@@ -230,6 +230,19 @@ test "of a long list's best pairings, the one that needs the least shift wins" (
   for pair in found.pairs {
     position = moved(entry.peaks[pair.entry].position, least)
     expect is_close(tolerance, query.peaks[pair.query].position, position)
+  }
+}
+
+test "with no tolerance, the least of the best shifts wins" (seed: u32, most: Steps) {
+  var rng = random.new(seed)
+  query = at(List.filled_by(8, _ => Resolution.whole.position(edit rng)))
+  entry = at(List.filled_by(8, _ => Resolution.whole.position(edit rng)))
+  found = compare(query, entry, Matching.new(:absolute(0.0), :absolute(F64(most))))
+  for offset in -most..=most {
+    if F64(offset.abs()) < found.shift.value().abs().round() {
+      score = tabled_score(query, entry, :absolute(0.0), :absolute(F64(offset)))
+      expect score < found.score - rounding
+    }
   }
 }
 

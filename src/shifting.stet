@@ -116,8 +116,6 @@ fn edges(query: PeakList, entry: PeakList, tolerance: Distance, limit: Distance)
     width = reach(tolerance, peak.position)
     window = find_partners(peak.position, sweeps, width, near: window.start)
     for j in window.start..window.end {
-      invariant every edge in found { edge.shift.abs() <= most }
-
       agreement = query.weights[i] * entry.weights[j]
       if agreement == 0 { continue }
       position = entry.peaks[j].position

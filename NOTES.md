@@ -6,6 +6,9 @@
 - **Is a "common shift" added or multiplied, and who finds it?** The caller chooses the kind and a limit, since calibration adds to positions and a machine's speed multiplies them. The package finds the shift. It's common to the peaks of one entry, so a mixture's components may each have their own.
 - **What is a "good match" to subtract?** One that passes three limits that the caller can change: on its score, on how much of the entry was found, and on how much of the query it explains.
 - **How much is "up to rounding" in a mixture?** A component is scored against what's left, so where that's a tiny part of the query, the rounding of the query's strengths counts for more. Rounding can also settle a near tie either way, and then the later components differ. Both are taken as allowed.
+- **How faint a trace has to survive a subtraction?** A remainder of up to a billionth of its peak is dropped as rounding error. So with a `min_share` that low, a trace of exactly a billionth that shares one of its two peaks scores 1 at some scales and 0.71 at others. A lower cutoff would keep such traces, but any cutoff has such an edge.
+- **Should one strong unknown peak hide every component?** It does, since `min_score` is against all that's left: a complete match of three equal peaks is turned away beside a stray peak nine times as strong. The alternative is a default `min_score` of 0, which lets in more chance matches.
+- **Do peaks at the same position have an order?** Taken as weakest first, and pairs can't cross that order. So strengths 1 and 2 at one position score 1 against two nearby peaks of 1 and 2, but 0.8 against 2 and 1. The alternative is to merge them into one peak.
 
 ## Rules that must always hold
 1. In one comparison, no peak is paired twice, and pairs never cross.
@@ -17,7 +20,7 @@
 
 ## Other rules
 - A tolerance includes its edges, and gaps and shifts are worked out in floats, as `shift.move` does. So rounding decides a pair that's exactly at the edge. With a tolerance of 0, no relative shift takes 100 to exactly 110.
-- Of the pairings that agree equally well, the one that needs the least shift wins, and at one shift, the one whose pairs are closest.
+- Of the pairings that agree equally well, the one that needs the least shift wins, and at one shift, the one whose pairs are closest. That's judged before the shift is fitted, so an equally strong peak may be closer at the reported shift. Agreements and scores are compared after rounding, which can break an exact tie.
 - The reported shift is the least-squares fit of the pairs, weighted by their agreement, or as near to that as the tolerance and the limit allow. With no pairs it's 0.
 - Entries with equal scores rank in the order that they were added.
 - Positions may be negative. Peaks at the same position stay separate, weakest first, and keep that order as a mixture is subtracted.

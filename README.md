@@ -67,7 +67,7 @@ demo/main.stet diagnoses a pump, with a relative tolerance and shift. Build it w
 
 ## Speed
 
-A search of 10,000 entries of 40 peaks took about 15 ms, or 100 ms with a `max_shift` of 25 tolerances. `explain` takes one search for each component, and one more. A comparison's time and memory grow with the number of pairs that are within `max_shift` and the tolerance of each other, so long, crowded lists are slow: two of 1,000 peaks, with any shift allowed, took 0.3 s and 140 MB.
+A search of 10,000 entries of 40 peaks took about 15 ms, or 100 ms with a `max_shift` of 25 tolerances. `explain` takes one search for each component, and one more. A comparison's time and memory grow with the number of pairs that are within `max_shift` and the tolerance of each other, so long, crowded lists are slow: two of 1,000 peaks, with any shift allowed, took 0.3 s and 140 MB. Where each peak has several partners within tolerance, time grows faster than that number: two lists of 8,000 peaks, with four partners each and a `max_shift` of 2.5 tolerances, took from 0.5 to 8 s.
 
 ## What's proved
 
@@ -75,17 +75,18 @@ For every call that returns, in floating-point arithmetic (src/rules.stet has th
 - **Pairs.** In a comparison, a hit or a mixture's component, no peak is paired twice, none of strength 0 is paired, and the pairs follow the order of both lists. Each pair is within tolerance at the reported shift, and that shift is within `max_shift`.
 - **The best pairing.** With no `max_shift`, no other pairing agrees better than a comparison's or a hit's. With one, theirs is at least as good as any pairing with no shift. Agreement here is the sum of the products of the paired peaks' weights, which stand for their strengths as whole numbers.
 - **Scores.** A score is from 0 to 1, and is 0 exactly when there are no pairs. A comparison's is worked out from the agreement of just the pairs that it reports.
-- **Searches.** A hit holds what `compare` returns for its entry. Hits are in order of score, ties are in the library's order, and no entry comes twice. An entry that has pairs is left out only when there are `top` hits that are at least as good.
+- **Searches.** A hit holds what `compare` returns for its entry. Hits are in order of score, ties are in the library's order, and no entry comes twice. An entry that has pairs is left out only when there are `top` hits that rank above it.
 - **Components.** Each is a different entry, with a finite amount above 0. The score, coverage and share that it reports meet the thresholds, to within a millionth part, and there are no more than `max_components`.
-- **Subtraction.** It never leaves a negative strength. Each unexplained peak stands for a different peak of the query, in the same order and at the same position, with a strength that's above 0 and no more than that peak's. A peak that has any strength, and that no component pairs, is reported in full.
-- **Input.** `PeakList.new` and `Matching.new` refuse exactly the numbers that the table of calls says, and `explain` fails with `bad_threshold` exactly when a minimum isn't from 0 to 1. `PeakList.new` keeps all its peaks. Every list is in order of position, and every relative `max_shift` is under 1.
+- **Subtraction.** It never leaves a negative strength. Each unexplained peak stands for a different peak of the query, in the same order and at the same position, with a strength that's above 0 and no more than that peak's. A paired peak has lost at least the component's amount times its partner's strength, or else all that it had. A peak that has any strength, and that no component pairs, is reported in full.
+- **Input.** `PeakList.new`, `PeakList.of` and `Matching.new` refuse exactly the numbers that the table of calls says, and `explain` fails with `bad_threshold` exactly when a minimum isn't from 0 to 1. A new list keeps all its peaks, and `add` puts its entry after the library's others. Every list is in order of position, and every relative `max_shift` is under 1.
 
 ## What's only tested
 
 - That the weights are in proportion to the strengths, and that the score is their cosine. Scores are compared with a model that tries every pairing of up to 6 peaks.
-- That the shift is the best one, the least among equals, and the best fit of its pairs. Lists of up to 20 peaks are compared with a model that works out its own shifts to try.
+- That the shift is the best one, the least among equals, and the best fit of its pairs. Lists of up to 20 peaks are compared with a model that works out its own shifts to try. Positions in whole steps, of 5e-324 up to 8e306, test the shifts that hold only at the very edge of the tolerance.
+- That a close match isn't paired again at every shift that ties with it.
 - That the closest pairs win a tie.
-- That `explain` takes the best good match at each step, stops only when there's none or it has `max_components`, and works out the right scores, amounts, coverages, shares and remainders. A model follows each step, with drawn thresholds. Examples test when an amount doesn't fit.
+- That `explain` takes the best good match at each step, stops only when there's none or it has `max_components`, and works out the right scores, amounts, coverages, shares and remainders. A model follows each step, with drawn thresholds. Drawn units test that it fails just when a component's amount doesn't fit.
 - That scaling a query leaves its scores unchanged, in `compare`, `search` and `explain`. Whole strengths are scaled by 1e-300 to 1e300. Faint peaks and near ties, down to one part in 1e15, are scaled by 1e-250 to 1e250. NOTES.md says what rounding can still change in a mixture.
 
 Indexes and integer overflow are checked at run time, wherever the compiler hasn't ruled them out. So is each weight's range.

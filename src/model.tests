@@ -69,7 +69,9 @@ fn as_cosine(dot: F64, query: PeakList, entry: PeakList) -> F64 {
   if dot == 0.0 { 0.0 } else { dot / length(query) / length(entry) }
 }
 
-fn length(list: PeakList) -> F64 { list.peaks.sum(peak => peak.strength * peak.strength).sqrt() }
+pub fn length(list: PeakList) -> F64 {
+  list.peaks.sum(peak => peak.strength * peak.strength).sqrt()
+}
 
 pub fn best_score(query: PeakList, entry: PeakList, tolerance: Distance) -> F64 {
   scores = all_pairings(query, entry, tolerance).map(pairs => plain_score(query, entry, pairs))

@@ -1,6 +1,10 @@
 // Explains queries that have a strong peak which no entry has, such as mains hum or a solvent line.
+import random { Rng }
 import ./comparison { Matching }
-import ./library { Library, Mixture, Thresholds }
+import ./library { Component, Library, Mixture, Thresholds }
+import ./mixture_model { Blend, blend, delicate_strength, subtracted, whole_strength }
+import ./model { Place, Width, length, rounding }
+import ./pairing { Pair }
 import ./peak_list { Peak, PeakList }
 
 const bearing = [(89.6, 1.0), (179.2, 0.7), (268.8, 0.4)]
@@ -41,4 +45,103 @@ test "a strong unknown peak hides neither of two components" {
   expect mixture.components.map(found => (found.label, found.amount, found.score.round_to(4)))
     == [("misalignment", 2.0, 0.1221), ("bearing", 1.0, 0.0641)]
   expect mixture.unexplained == [Peak { position: 120.0, strength: 20.0 }]
+}
+
+type Strengths = measured | whole | delicate
+
+fn Strengths.draw(self, edit rng: Rng) -> F64 {
+  match self {
+    :measured => rng.normal().exp()
+    :whole => whole_strength(edit rng)
+    :delicate => delicate_strength(edit rng)
+  }
+}
+
+test "an unknown peak changes no component or amount, while each has its min_share" (
+  seed: u32,
+  strengths: Strengths,
+  width: Width,
+  limit: Width,
+  place: Place,
+) {
+  mixed = blend(seed, (edit rng) => strengths.draw(edit rng))
+  for matching in [
+    Matching.new(:absolute(0.2)),
+    Matching.new(width.distance(), limit.shift_limit()),
+  ] {
+    strongest = strongest_harmless(mixed, matching)
+    for position in [-1000.0, F64(place) + 0.5, 1000.0] {
+      can_pair = not mixed.library.search(PeakList.of([(position, 1.0)]), matching).is_empty()
+      if can_pair { continue }
+      for strength in [strongest * 1e-9, strongest * 0.1, strongest] {
+        expect_same_components(mixed, matching, Peak { position, strength })
+      }
+    }
+  }
+}
+
+// The strength that an unknown peak needs to bring the smallest component's share down to 1%.
+fn strongest_harmless(mixed: Blend, matching: Matching) -> F64 {
+  shares = mixed.library.explain(mixed.query, matching).components.map(found => found.share)
+  least_share = shares.min_by(share => share) else 1.0
+  mixed.query.peaks.sum(peak => peak.strength) * max(least_share / 0.01 - 1.0, 0.0)
+}
+
+// The mixtures have to agree exactly, until rounding settles a tie the other way or drops a trace
+// from only one of them.
+fn expect_same_components(mixed: Blend, matching: Matching, unknown: Peak) {
+  Blend { library, query } = mixed
+  noisy = with_peak(query, unknown)
+  (plain, other) = (library.explain(query, matching), library.explain(noisy, matching))
+  var left = query
+  for step in 0..=plain.components.size {
+    expected = plain.components.get(step)?.outline(query)
+    if other.components.get(step)?.outline(noisy) != expected {
+      expect is_tie_settled_differently(library, left, matching, unknown)
+      return
+    }
+
+    found = plain.components.get(step) else break
+    entry = library.entries[found.index].list
+    after = subtracted(query, left, entry, found.pairs, found.amount)
+
+    // What's dropped as rounding error depends on the strongest peak, which may be the unknown one.
+    if subtracted(noisy, left, entry, found.pairs, found.amount).peaks != after.peaks { return }
+    left = after
+  }
+
+  expect other.unexplained.filter(peak => peak != unknown) == plain.unexplained
+}
+
+fn with_peak(list: PeakList, peak: Peak) -> PeakList { PeakList.new(list.peaks + [peak]) }
+
+fn Component.outline(self, query: PeakList) -> (Size, F64, List<(F64, Size)>) {
+  (@index, @amount, by_position(@pairs, query))
+}
+
+// An added peak changes the indexes of the query's later ones, but not their positions.
+fn by_position(pairs: [Pair], query: PeakList) -> List<(F64, Size)> {
+  pairs.map(pair => (query.peaks[pair.query].position, pair.entry))
+}
+
+// Whether the unknown peak changes a search's order or pairs, and only where they tie.
+fn is_tie_settled_differently(
+  library: Library,
+  left: PeakList,
+  matching: Matching,
+  unknown: Peak,
+) -> Bool {
+  noisy = with_peak(left, unknown)
+  dilution = length(left) / length(noisy)
+  other = library.search(noisy, matching)
+  var has_changed = false
+  for rank, hit in library.search(left, matching) {
+    rival = other[rank]
+    if not rival.score.is_near(hit.score * dilution, 2.0 * rounding) { return false }
+    if rival.index != hit.index or by_position(rival.pairs, noisy) != by_position(hit.pairs, left) {
+      has_changed = true
+    }
+  }
+
+  has_changed
 }

@@ -7,7 +7,6 @@
 - **What is a "good match" to subtract?** One that passes three limits that the caller can change: on its score, on how much of the entry was found, and on how much of the query it explains.
 - **How much is "up to rounding" in a mixture?** A component is scored against what's left, so where that's a tiny part of the query, the rounding of the query's strengths counts for more. Rounding can also settle a near tie either way, and then the later components differ. Both are taken as allowed.
 - **How faint a trace has to survive a subtraction?** A remainder of up to a billionth of its peak is dropped as rounding error. So with a `min_share` that low, a trace of exactly a billionth that shares one of its two peaks scores 1 at some scales and 0.71 at others. A lower cutoff would keep such traces, but any cutoff has such an edge.
-- **Should one strong unknown peak hide every component?** It does, since `min_score` is against all that's left: a complete match of three equal peaks is turned away beside a stray peak nine times as strong. The alternative is a default `min_score` of 0, which lets in more chance matches.
 - **Do peaks at the same position have an order?** Taken as weakest first, and pairs can't cross that order. So strengths 1 and 2 at one position score 1 against two nearby peaks of 1 and 2, but 0.8 against 2 and 1. The alternative is to merge them into one peak.
 
 ## Rules that must always hold
@@ -17,6 +16,8 @@
 4. Scaling all of my query's strengths leaves its scores unchanged, up to rounding.
 5. Subtraction never leaves a negative strength, and never adds, moves or strengthens a peak.
 6. A number that makes no sense is refused where it comes in, and never turns into a score.
+7. With the default thresholds, adding a peak that no entry can pair to my query changes neither the components nor their amounts, up to rounding, so long as each of them still has its `min_share`.
+8. Every component meets the thresholds that I give.
 
 ## Other rules
 - A tolerance includes its edges, and gaps and shifts are worked out in floats, as `shift.move` does. So rounding decides a pair that's exactly at the edge. With a tolerance of 0, no relative shift takes 100 to exactly 110.
@@ -28,5 +29,6 @@
 - A component's amount is the median of its pairs' ratios, weighted by the square roots of the entry's strengths, so that a shared peak doesn't inflate it. In a tie, it's the lower ratio.
 - A peak that one component has used up counts as missing for the later ones.
 - A subtraction removes a peak if it would leave at most a billionth of it, or at most 1e-13 of the query's strongest peak.
+- An unknown peak changes how the other strengths are rounded, so it can settle a tie the other way. If it's the strongest peak, the 1e-13 is of its strength, so it can remove a remainder that faint. Either can change the components.
 - A value within a millionth part of its threshold meets it, so that rounding doesn't turn away one that's exactly there.
 - An amount doesn't fit in a float if it's infinite, or so small (under about 2e-308) that it loses digits. That's a failure only for an entry that would have been a component.

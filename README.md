@@ -60,14 +60,19 @@ demo/main.stet diagnoses a pump, with a relative tolerance and shift. Build it w
 
 | Threshold | Default | What it limits |
 |-|-|-|
-| `min_score` | 0.2 | The score against what's left of the query |
-| `min_coverage` | 0.5 | The fraction of the entry's total strength that's paired |
+| `min_score` | 0 | The score against what's left of the query |
+| `min_coverage` | 0.6 | The fraction of the entry's total strength that's paired |
 | `min_share` | 0.01 | The fraction of the query's total strength that's removed |
 | `max_components` | none | The number of components |
 
+With these defaults, a peak that no entry can pair, such as mains hum or a solvent line, changes neither the components nor their amounts, up to rounding, so long as each still has its `min_share`. It does lower their scores, so it can hide them if you raise `min_score`. The defaults have limits:
+- An unknown peak still counts in the total that `min_share` is a fraction of, so a huge one calls for a lower `min_share`.
+- Chance matches call for a higher `min_coverage`. They're likelier the more crowded the query is.
+- Components whose weak peaks weren't detected call for a lower `min_coverage`.
+
 ## Speed
 
-A search of 10,000 entries of 40 peaks took about 15 ms, or 100 ms with a `max_shift` of 25 tolerances. `explain` takes one search for each component, and one more. A comparison's time and memory grow with the number of pairs that are within `max_shift` and the tolerance of each other, so long, crowded lists are slow: two of 1,000 peaks, with any shift allowed, took 0.3 s and 140 MB. Where each peak has several partners within tolerance, time grows faster than that number: two lists of 8,000 peaks, with four partners each and a `max_shift` of 2.5 tolerances, took from 0.5 to 8 s.
+A search of 10,000 entries of 40 peaks took about 15 ms, or 100 ms with a `max_shift` of 25 tolerances. `explain` takes one search for each component, and one more. It took three times that on a query so crowded that nearly every entry met `min_coverage`. A comparison's time and memory grow with the number of pairs that are within `max_shift` and the tolerance of each other, so long, crowded lists are slow: two of 1,000 peaks, with any shift allowed, took 0.3 s and 140 MB. Where each peak has several partners within tolerance, time grows faster than that number: two lists of 8,000 peaks, with four partners each and a `max_shift` of 2.5 tolerances, took from 0.5 to 8 s.
 
 ## What's proved
 
@@ -87,6 +92,7 @@ For every call that returns, in floating-point arithmetic (src/rules.stet has th
 - That a close match isn't paired again at every shift that ties with it.
 - That the closest pairs win a tie.
 - That `explain` takes the best good match at each step, stops only when there's none or it has `max_components`, and works out the right scores, amounts, coverages, shares and remainders. A model follows each step, with drawn thresholds. Drawn units test that it fails just when a component's amount doesn't fit.
+- That with the default thresholds, an unknown peak changes no component or amount. Drawn mixtures get one that's up to as strong as leaves each component its `min_share`. NOTES.md says what rounding can still change.
 - That scaling a query leaves its scores unchanged, in `compare`, `search` and `explain`. Whole strengths are scaled by 1e-300 to 1e300. Faint peaks and near ties, down to one part in 1e15, are scaled by 1e-250 to 1e250. NOTES.md says what rounding can still change in a mixture.
 
 Indexes and integer overflow are checked at run time, wherever the compiler hasn't ruled them out. So is each weight's range.

@@ -4,8 +4,9 @@ part of library
 
 // What counts as a good match. Each minimum is from 0 to 1, and is for that field of a Component.
 pub data Thresholds {
-  min_score: F64 = 0.2,
-  min_coverage: F64 = 0.5,
+  // A peak that no entry has lowers every score, so any default above 0 would let it hide a match.
+  min_score: F64 = 0.0,
+  min_coverage: F64 = 0.6,
   min_share: F64 = 0.01,
   max_components: Size? = none,
 }

@@ -41,12 +41,32 @@ test "each threshold decides what's subtracted" {
   expect labels_found(Thresholds { max_components: 0 }).is_empty()
 }
 
-test "an entry with exactly half of its strength found is a good match" {
+test "an entry with exactly half of its strength found meets a min_coverage of 0.5" {
   (a, b) = (F64(each(1..8)), F64(each(1..8)))
   var library = Library.new()
   library.add("half", PeakList.of([(1.0, a + b), (2.0, a), (3.0, b)]))
-  mixture = library.explain(PeakList.of([(1.0, 1.0)]), Matching.new(:absolute(0.0)))
+  thresholds = Thresholds { min_coverage: 0.5 }
+  mixture = library.explain(PeakList.of([(1.0, 1.0)]), Matching.new(:absolute(0.0)), thresholds)
   expect mixture.components.size == 1
+}
+
+test "by default, an entry with a coverage of exactly 0.6 is a good match" {
+  var library = Library.new()
+  library.add("most", PeakList.of([(10.0, 3.0), (20.0, 2.0)]))
+  mixture = library.explain(PeakList.of([(10.0, 6.0), (50.0, 1.0)]), Matching.new(:absolute(0.2)))
+  expect mixture.components.map(found => (found.amount, found.coverage.round_to(9))) == [(2.0, 0.6)]
+  expect mixture.unexplained == [Peak { position: 50.0, strength: 1.0 }]
+}
+
+test "an entry with a coverage of 0.55 is found only with a lower min_coverage" {
+  var library = Library.new()
+  library.add("over half", PeakList.of([(10.0, 11.0), (20.0, 9.0)]))
+  (query, matching) = (PeakList.of([(10.0, 22.0)]), Matching.new(:absolute(0.2)))
+  expect library.explain(query, matching).components.is_empty()
+  mixture = library.explain(query, matching, Thresholds { min_coverage: 0.5 })
+  expect mixture.components.map(found => (found.amount, found.coverage.round_to(9)))
+    == [(2.0, 0.55)]
+  expect mixture.unexplained.is_empty()
 }
 
 test "faint peaks that are missing count only for their strength" {

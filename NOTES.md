@@ -1,14 +1,5 @@
 # Notes
 
-## Open questions about the spec
-- **What is "weighted agreement"?** Taken as the cosine: the sum of the products of paired strengths, once each list is scaled to length 1. How close a pair is, within the tolerance, only breaks ties.
-- **What is a relative tolerance relative to?** Taken as the query peak's position, so that it's as wide for every entry and every shift.
-- **Is a "common shift" added or multiplied, and who finds it?** The caller chooses the kind and a limit, since calibration adds to positions and a machine's speed multiplies them. The package finds the shift. It's common to the peaks of one entry, so a mixture's components may each have their own.
-- **What is a "good match" to subtract?** One that passes three limits that the caller can change: on its score, on how much of the entry was found, and on how much of the query it explains.
-- **How much is "up to rounding" in a mixture?** A component is scored against what's left, so where that's a tiny part of the query, the rounding of the query's strengths counts for more. Rounding can also settle a near tie either way, and then the later components differ. Both are taken as allowed.
-- **How faint a trace has to survive a subtraction?** A remainder of up to a billionth of its peak is dropped as rounding error. So with a `min_share` that low, a trace of exactly a billionth that shares one of its two peaks scores 1 at some scales and 0.71 at others. A lower cutoff would keep such traces, but any cutoff has such an edge.
-- **Do peaks at the same position have an order?** Taken as weakest first, and pairs can't cross that order. So strengths 1 and 2 at one position score 1 against two nearby peaks of 1 and 2, but 0.8 against 2 and 1. The alternative is to merge them into one peak.
-
 ## Rules that must always hold
 1. In one comparison, no peak is paired twice, and pairs never cross.
 2. Two peaks are paired only if they're within my tolerance, after a shift that's within my limit.
@@ -20,15 +11,21 @@
 8. Every component meets the thresholds that I give.
 
 ## Other rules
+- Weighted agreement is the cosine: the sum of the products of paired strengths, once each list is scaled to length 1. How close a pair is, within the tolerance, only breaks ties.
+- A relative tolerance is a fraction of the query peak's position, so it's as wide for every entry and every shift.
+- The caller chooses whether a common shift is added or multiplied, and its limit, and the package finds it. It's common to the peaks of one entry, so a mixture's components may each have their own.
 - A tolerance includes its edges, and gaps and shifts are worked out in floats, as `shift.move` does. So rounding decides a pair that's exactly at the edge. With a tolerance of 0, no relative shift takes 100 to exactly 110.
 - Of the pairings that agree equally well, the one that needs the least shift wins, and at one shift, the one whose pairs are closest. That's judged before the shift is fitted, so an equally strong peak may be closer at the reported shift. Agreements and scores are compared after rounding, which can break an exact tie.
 - The reported shift is the least-squares fit of the pairs, weighted by their agreement, or as near to that as the tolerance and the limit allow. With no pairs it's 0.
 - Entries with equal scores rank in the order that they were added.
-- Positions may be negative. Peaks at the same position stay separate, weakest first, and keep that order as a mixture is subtracted.
+- Positions may be negative. Peaks at the same position stay separate, weakest first, and keep that order as a mixture is subtracted. Pairs can't cross that order.
 - A peak of strength 0 is accepted, but is never paired or reported as unexplained. An empty list scores 0.
+- A good match is one that meets three thresholds that the caller can change: on its score, on how much of the entry was found, and on how much of the query it explains.
 - A component's amount is the median of its pairs' ratios, weighted by the square roots of the entry's strengths, so that a shared peak doesn't inflate it. In a tie, it's the lower ratio.
 - A peak that one component has used up counts as missing for the later ones.
-- A subtraction removes a peak if it would leave at most a billionth of it, or at most 1e-13 of the query's strongest peak.
+- A subtraction removes a peak if it would leave at most a billionth of it, or at most 1e-13 of the query's strongest peak. Rounding decides a trace that's exactly at that edge: with a `min_share` that low, one of a billionth that shares one of its two peaks scores 1 at some scales and 0.71 at others.
+- "Up to rounding" allows two things in a mixture. A component is scored against what's left, so where that's a tiny part of the query, the rounding of the query's strengths counts for more. And rounding can settle a near tie either way, and then the later components differ.
 - An unknown peak changes how the other strengths are rounded, so it can settle a tie the other way. If it's the strongest peak, the 1e-13 is of its strength, so it can remove a remainder that faint. Either can change the components.
 - A value within a millionth part of its threshold meets it, so that rounding doesn't turn away one that's exactly there.
 - An amount doesn't fit in a float if it's infinite, or so small (under about 2e-308) that it loses digits. That's a failure only for an entry that would have been a component.
+- Long, crowded lists may take seconds to compare, as README.md says under Speed.

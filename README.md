@@ -54,6 +54,10 @@ demo/main.stet diagnoses a pump, with a relative tolerance and shift. Build it w
 
 **A relative tolerance** is a fraction of the query peak's position, so 5 ppm is `:relative(5e-6)`.
 
+**A pair that's exactly at the edge of the tolerance** is decided by rounding. That's common where positions are rounded to a decimal place: as floats, 589.2 and 589.0 are a little more than 0.2 apart. So make the tolerance half a step wider, such as 0.25 for positions in steps of 0.1.
+
+**Peaks at one position** stay separate, weakest first, and pairs can't cross that order. This can cost score: (10, 1) and (10, 2) score 0.8, and not 1, against (10, 2) and (10.1, 1). If you want such peaks as one, add them up first.
+
 **The shift** takes the entry's positions to the query's, as `shift.move(position)` does. An absolute one is added, and a relative one multiplies them by 1 plus its value. It's chosen for the best score, so a tolerance much wider than your peaks' wobble makes it less precise. A wide `max_shift` also lets more wrong entries match by chance.
 
 **A mixture** is found by subtracting the best good match, and searching what's left, until there isn't one. Each entry is used at most once, and no choice is revised, so entries that share most of their peaks may be mistaken for each other. A component has a hit's fields, its `coverage` and `share`, and the `amount` that the entry's strengths were multiplied by. To change what counts as good, pass for example `Thresholds { min_share: 0.001 }`.

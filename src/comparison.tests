@@ -20,6 +20,20 @@ test "unpaired peaks on either side lower the score" {
   expect found.score.is_near(4.0 / 5.0 * 12.0 / 13.0, rounding)
 }
 
+test "rounding decides a pair at the edge of the tolerance, but not with half a step more" {
+  entry = PeakList.of([(589.0, 1.0)])
+  (at_edge, beyond) = (PeakList.of([(589.2, 1.0)]), PeakList.of([(589.3, 1.0)]))
+  expect compare(at_edge, entry, Matching.new(:absolute(0.2))).score == 0.0
+  expect compare(at_edge, entry, Matching.new(:absolute(0.25))).score == 1.0
+  expect compare(beyond, entry, Matching.new(:absolute(0.25))).score == 0.0
+}
+
+test "peaks at one position pair weakest first, even where that costs score" {
+  query = PeakList.of([(10.0, 1.0), (10.0, 2.0)])
+  entry = PeakList.of([(10.0, 2.0), (10.1, 1.0)])
+  expect compare(query, entry, Matching.new(:absolute(0.2))).score.is_near(0.8, rounding)
+}
+
 test "a list with nothing to pair scores 0" {
   blank = PeakList.of(if each(true, false) { [] } else { [(1.0, 0.0)] })
   other = PeakList.of([(1.0, each(0.0, 1.0))])

@@ -50,6 +50,15 @@ fn check_mixture(edit rng: Rng, library: Library, offset: F64, max_shift: F64) {
   })
 
   if not is_right { panic("the components are {found}") }
+
+  // No entry has a peak near this one, which is ten times the strongest.
+  strongest = query.peaks.max_by(peak => peak.strength) else panic("the query has no peaks")
+  hum = Peak { position: -100.0, strength: strongest.strength * 10.0 }
+  noisy = PeakList.new(query.peaks + [hum])
+  with_hum =
+    timed("explain with hum, shift up to {max_shift}", () => library.explain(noisy, matching))
+  still_found = with_hum.components.map(component => (component.index, component.amount))
+  if still_found != found { panic("with hum, the components are {still_found}") }
 }
 
 fn check_long_list(edit rng: Rng, size: Size, max_shift: F64) {

@@ -48,7 +48,7 @@ fn median_pair(query: PeakList, entry: PeakList, pairs: [Pair]) -> Pair {
 data Vote { pair: Pair, ratio: (Int, F64), weight: F64 }
 
 // A ratio as its exponent and its mantissa, which keep their order where a float would overflow.
-fn unbounded_ratio(a: F64, b: F64) -> (Int, F64) {
+pub fn unbounded_ratio(a: F64, b: F64) -> (Int, F64) {
   (top, bottom) = (a.frexp(), b.frexp())
   (mantissa, carry) = (top.0 / bottom.0).frexp()
   (top.1 - bottom.1 + carry, mantissa)
@@ -92,11 +92,16 @@ const dust = 1e-9
 // has all of that peak's rounding error, and an amount that's fitted to it passes the error on.
 const inherited_dust = 1e-13
 
+// Whether a difference from a peak's strength is more than rounding error.
+pub fn is_over_cutoffs(difference: F64, strength: F64, strongest: F64) -> Bool {
+  difference > strength * dust and difference > strongest * inherited_dust
+}
+
 fn remainder(strength: F64, taken: F64, strongest: F64) -> F64 {
   claim if strength >= 0.0 and taken >= 0.0 { 0.0 <= result <= strength }
 
   left = strength - taken
-  if left > strength * dust and left > strongest * inherited_dust { left } else { 0.0 }
+  if is_over_cutoffs(left, strength, strongest) { left } else { 0.0 }
 }
 
 // The fraction of a query's total strength that went between two stages of subtracting from it.

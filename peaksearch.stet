@@ -22,7 +22,8 @@ pub type Distance = distance.Distance
 pub type Matching = comparison.Matching
 pub type BadMatching = comparison.BadMatching
 
-// Labeled peak lists. `search` ranks them against a query, and `explain` finds a mixture of them.
+// Labeled peak lists. `search` ranks them against a query, and `explain` and `fit` find a mixture
+// of them.
 pub type Library = library.Library
 pub type Entry = library.Entry
 pub type Hit = library.Hit
@@ -32,6 +33,9 @@ pub type Thresholds = library.Thresholds
 pub type Mixture = library.Mixture
 pub type Component = library.Component
 pub type CantExplain = library.CantExplain
+
+// What `Library.fit` returns. It takes and fails with what `explain` does.
+pub type Fit = library.Fit
 
 // What `compare` found.
 pub type Comparison = comparison.Comparison

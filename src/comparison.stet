@@ -1,7 +1,7 @@
 // Compares one query with one entry, and scores how well they agree.
 
 import ./distance { Distance, is_length, is_shift_limit }
-import ./pairing { Pair }
+import ./pairing { Pair, best_pairing }
 import ./peak_list { PeakList }
 import ./rules { agreement_of, is_fair_pairing, is_unbeaten }
 import ./shifting { best_shifted_pairing }
@@ -65,6 +65,17 @@ pub fn compare(query: PeakList, entry: PeakList, matching: Matching) -> Comparis
     shift: found.shift,
     pairs: found.pairs,
   }
+}
+
+// Compares at exactly this shift, and tries no other.
+pub fn compare_at(
+  query: PeakList,
+  entry: PeakList,
+  matching: Matching,
+  shift: Distance,
+) -> Comparison {
+  found = best_pairing(query, entry, matching.tolerance, shift)
+  Comparison { score: cosine(found.agreement, query, entry), shift, pairs: found.pairs }
 }
 
 fn cosine(agreement: Int, query: PeakList, entry: PeakList) -> F64 {

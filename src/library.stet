@@ -1,16 +1,17 @@
 // A library of labeled peak lists, and the search that ranks them against a query.
 
-part mixture
+part fit, mixture
 
-import ./comparison { Comparison, Matching, compare }
+import ./comparison { Comparison, Matching, compare, compare_at }
 import ./distance { Distance }
+import ./overlay { Layer, Overlay }
 import ./pairing { Pair }
 import ./peak_list { Peak, PeakList }
 import ./rules {
   are_different_entries, are_ranked, are_subtracted, is_fair_component, is_fair_pairing,
   is_good_match, is_paired, is_remainder_of, keeps_unpaired, outranks,
 }
-import ./subtraction { explained_parts, fitted_amount, share_removed, subtract }
+import ./subtraction { explained_parts, fitted_amount, share_removed, subtract, subtract_together }
 
 pub data Entry { label: Text, list: PeakList }
 pub type Library { pub readonly entries: List<Entry> }

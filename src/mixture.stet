@@ -15,13 +15,13 @@ pub data Component {
   label: Text,
   // In the library's `entries`.
   index: Size,
-  // What the entry's strengths were multiplied by before they were subtracted.
+  // What the entry's strengths were multiplied by.
   amount: F64,
-  // Against what the earlier components had left of the query.
+  // Against what the earlier components had left of the query, or in a fit, against all of it.
   score: F64,
   // The fraction of the entry's total strength that was paired.
   coverage: F64,
-  // The fraction of the whole query's total strength that this removed.
+  // The fraction of the whole query's total strength that this explains.
   share: F64,
   shift: Distance,
   // Their query indexes are those of the whole query.
@@ -111,6 +111,13 @@ fn Thresholds.are_fractions(self) -> Bool {
 // Allows for rounding, which would otherwise decide whether a value exactly at its minimum passes.
 fn meets(value: F64, minimum: F64) -> Bool { value >= minimum * (1.0 - 1e-6) }
 
+fn coverage_of(entry: PeakList, pairs: [Pair]) -> F64 {
+  entry.fraction_in(pairs.map(pair => entry.peaks[pair.entry]))
+}
+
+// Smaller floats lose digits, so what they left behind would depend on the query's scale.
+fn fits_in_float(amount: F64) -> Bool { amount.is_finite() and amount >= F64.smallest_normal() }
+
 // A component, and what's left of the query once it's subtracted.
 data Step { component: Component, left: PeakList }
 
@@ -150,12 +157,10 @@ fn Library.first_good_step(
     Hit { label, index, score, shift, pairs } = hit
     entry = @entries[index].list
     if not meets(score, thresholds.min_score) { continue }
-    coverage = entry.fraction_in(pairs.map(pair => entry.peaks[pair.entry]))
+    coverage = coverage_of(entry, pairs)
     if not meets(coverage, thresholds.min_coverage) { continue }
     amount = fitted_amount(before, entry, pairs)
-
-    // Smaller floats lose digits, so what they left behind would depend on the query's scale.
-    if not (amount.is_finite() and amount >= F64.smallest_normal()) {
+    if not fits_in_float(amount) {
       explained = query.fraction_in(explained_parts(before, entry, pairs))
       if meets(explained, thresholds.min_share) { fail :amount_out_of_range(index) }
       continue

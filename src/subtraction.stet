@@ -1,5 +1,6 @@
 // Works out how much of an entry a query holds, and takes that much away.
 
+import ./library { Component, Entry }
 import ./pairing { Pair }
 import ./peak_list { Peak, PeakList, greatest_strength }
 import ./rules { has_lost, is_paired, is_remainder_of }
@@ -79,6 +80,28 @@ pub fn subtract(
     strength = peaks[pair.query].strength
     prove strength - taken <= query.peaks[pair.query].strength - taken
     peaks[pair.query].strength = remainder(strength, taken, strongest)
+  }
+
+  PeakList.of_checked(peaks)
+}
+
+// Returns what's left of each peak, once all that the components predict for it is taken away.
+pub fn subtract_together(query: PeakList, components: [Component], entries: [Entry]) -> PeakList {
+  // The cutoffs aren't for a peak that no component pairs, so it has none here.
+  var predicted = List<F64?>.filled(query.peaks.size, none)
+  for found in components {
+    for pair in found.pairs {
+      taken = found.amount * entries[found.index].list.peaks[pair.entry].strength
+      predicted[pair.query] = (predicted[pair.query] else 0.0) + taken
+    }
+  }
+
+  strongest = greatest_strength(query.peaks)
+  var peaks = copy query.peaks
+  for at, peak in query.peaks {
+    if predicted[at] is some(taken) {
+      peaks[at].strength = remainder(peak.strength, taken, strongest)
+    }
   }
 
   PeakList.of_checked(peaks)

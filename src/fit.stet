@@ -1,0 +1,127 @@
+// Explains a query as a mixture at one shift, by fitting all its amounts together.
+
+part of library
+
+pub data Fit {
+  // Every component has this one. It's of the same kind as `max_shift`.
+  shift: Distance,
+  // The greatest share comes first, and ties are in the library's order.
+  components: List<Component>,
+  // The query's peaks that are stronger than predicted, with the difference.
+  unexplained: List<Peak>,
+  // Where more was predicted than measured, with the difference, in order of position.
+  missing: List<Peak>,
+  // From 0, if the components predict the query exactly, to 1, if they predict none of it.
+  misfit: F64,
+}
+
+// The amounts have the least sum of squared differences between predicted and measured strengths.
+// The shift is that of a search's first hit that meets `min_score` and `min_coverage`.
+pub fn Library.fit(
+  self,
+  query: PeakList,
+  matching: Matching,
+  thresholds: Thresholds = Thresholds {},
+) -> Fit fails CantExplain {
+  if not thresholds.are_fractions() { fail :bad_threshold }
+  var shift = matching.max_shift.with_value(0.0), candidates = List<Component>()
+  if @leading_shift(query, matching, thresholds) is some(leading) {
+    shift = leading
+    candidates = @candidates(query, matching, thresholds, shift)
+  }
+
+  var overlay = Overlay.new(query, @layers(candidates), shift)
+  components = survivors(edit overlay, candidates, thresholds)
+  for found in components {
+    if not fits_in_float(found.amount) { fail :amount_out_of_range(found.index) }
+  }
+
+  left = subtract_together(query, components, @entries)
+  unexplained = left.peaks.filter(peak => peak.strength > 0.0)
+  Fit { shift, components, unexplained, missing: overlay.missing(), misfit: overlay.misfit() }
+}
+
+fn Thresholds.admit(self, score: F64, coverage: F64) -> Bool {
+  meets(score, @min_score) and meets(coverage, @min_coverage)
+}
+
+fn Library.leading_shift(
+  self,
+  query: PeakList,
+  matching: Matching,
+  thresholds: Thresholds,
+) -> Distance? {
+  for hit in @search(query, matching) {
+    coverage = coverage_of(@entries[hit.index].list, hit.pairs)
+    if thresholds.admit(hit.score, coverage) { return hit.shift }
+  }
+
+  none
+}
+
+// They're in the library's order, and have no amount or share yet.
+fn Library.candidates(
+  self,
+  query: PeakList,
+  matching: Matching,
+  thresholds: Thresholds,
+  shift: Distance,
+) -> List<Component> {
+  var candidates = List<Component>()
+  for index, entry in @entries {
+    Comparison { score, pairs, .. } = compare_at(query, entry.list, matching, shift)
+    if pairs.is_empty() { continue }
+    coverage = coverage_of(entry.list, pairs)
+    if not thresholds.admit(score, coverage) { continue }
+    if candidates.any(earlier => @entries[earlier.index].list.peaks == entry.list.peaks) {
+      continue
+    }
+
+    label = entry.label
+    candidates.push(Component {
+      label,
+      index,
+      amount: 0.0,
+      score,
+      coverage,
+      share: 0.0,
+      shift,
+      pairs,
+    })
+  }
+
+  candidates
+}
+
+fn Library.layers(self, candidates: [Component]) -> List<Layer> {
+  var layers = List<Layer>()
+  for found in candidates {
+    layers.push(Layer { peaks: @entries[found.index].list.peaks, pairs: found.pairs })
+  }
+
+  layers
+}
+
+// Drops the candidate with the least share and refits, until those above 0 meet the thresholds.
+fn survivors(
+  edit overlay: Overlay,
+  candidates: [Component],
+  thresholds: Thresholds,
+) -> List<Component> {
+  loop {
+    shares = overlay.shares()
+    var ranked = List.filled_by(candidates.size, at => at).filter(at => overlay.is_present(at))
+    ranked.sort_by(at => (-shares[at], at))
+    weakest = ranked.last() else return []
+    has_room = ranked.size <= (thresholds.max_components else ranked.size)
+    if has_room and ranked.all(at => meets(shares[at], thresholds.min_share)) {
+      return ranked.map(at => Component {
+        ..candidates[at],
+        amount: overlay.amount(at),
+        share: shares[at],
+      })
+    }
+
+    overlay.drop_layer(weakest)
+  }
+}

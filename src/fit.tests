@@ -1,0 +1,207 @@
+const unbalance: List<(F64, F64)> = [(25.0, 1.0)]
+const misalignment: List<(F64, F64)> = [(25.0, 0.6), (50.0, 1.0), (75.0, 0.4)]
+const both_faults: List<(F64, F64)> = [(25.0, 5.6), (50.0, 1.0), (75.0, 0.4)]
+
+// The entries are labeled A, B, C and so on.
+fn lettered(entries: [List<(F64, F64)>]) -> Library {
+  var library = Library.new()
+  for at, entry in entries { library.add("ABCDEF"[at..at + 1], PeakList.of(entry)) }
+  library
+}
+
+fn fit_of(
+  entries: [List<(F64, F64)>],
+  query: [(F64, F64)],
+  thresholds: Thresholds = Thresholds {},
+) -> Fit {
+  lettered(entries).fit(PeakList.of(query), Matching.new(:absolute(0.2)), thresholds)
+}
+
+// To four places, with amounts and strengths in this unit.
+fn Fit.summary(self, unit: F64 = 1.0) -> Text {
+  parts = @components.map(found => "{(found.amount / unit).round_to(4)} x {found.label}")
+  (over, under) = (in_units(@unexplained, unit), in_units(@missing, unit))
+  "{parts.join(" + ")}; unexplained {over}; missing {under}; misfit {@misfit.round_to(4)}"
+}
+
+fn in_units(peaks: [Peak], unit: F64) -> List<(F64, F64)> {
+  peaks.map(peak => (peak.position.round_to(4), (peak.strength / unit).round_to(4)))
+}
+
+fn Fit.shares(self) -> List<F64> { @components.map(found => found.share.round_to(4)) }
+fn Fit.scores(self) -> List<F64> { @components.map(found => found.score.round_to(4)) }
+fn Fit.labels(self) -> Text { @components.map(found => found.label).join("") }
+
+test "a fit divides a shared peak between its components" {
+  fit = fit_of([unbalance, misalignment], both_faults)
+  expect fit.summary() == "5 x A + 1 x B; unexplained []; missing []; misfit 0"
+  expect fit.shares() == [0.7143, 0.2857] and fit.scores() == [0.982, 0.6429]
+  expect fit.components.all(found => found.coverage == 1.0)
+  expect fit_of([unbalance, misalignment], both_faults + [(120.0, 50.0)]).summary()
+    == "5 x A + 1 x B; unexplained [(120, 50)]; missing []; misfit 0.9936"
+}
+
+test "the least share is dropped, and the rest are refitted" {
+  thresholds = each(Thresholds { max_components: 1 }, Thresholds { min_share: 0.3 })
+  fit = fit_of([unbalance, misalignment], both_faults, thresholds)
+  expect fit.summary() == "5.6 x A; unexplained [(50, 1), (75, 0.4)]; missing []; misfit 0.1889"
+  expect fit.shares() == [0.8]
+}
+
+test "a fit with room for no components leaves the whole query" {
+  fit = fit_of([unbalance, misalignment], both_faults, Thresholds { max_components: 0 })
+  unexplained = PeakList.of(both_faults).peaks
+  expect fit == Fit { shift: :absolute(0.0), components: [], unexplained, missing: [], misfit: 1.0 }
+}
+
+test "a fit isn't misled by an entry that resembles the whole mixture" {
+  library = lettered([
+    [(10.0, 1.0), (20.0, 1.0)],
+    [(30.0, 1.0), (40.0, 1.0)],
+    [(10.0, 1.0), (20.0, 1.0), (30.0, 1.0), (55.0, 0.3)],
+  ])
+  query = PeakList.of([(10.0, 2.0), (20.0, 2.0), (30.0, 1.5), (40.0, 1.5)])
+  matching = Matching.new(:absolute(0.2))
+  fit = library.fit(query, matching, each(Thresholds {}, Thresholds { min_share: 0.0 }))
+  expect fit.summary() == "2 x A + 1.5 x B; unexplained []; missing []; misfit 0"
+  mixture = library.explain(query, matching)
+  expect mixture.components.map(found => (found.amount, found.label)) == [(2.0, "C")]
+}
+
+test "an unpaired peak lowers the amount and is missing, and a repeated entry changes nothing" {
+  entry: List<(F64, F64)> = [(10.0, 2.0), (20.0, 2.0), (30.0, 1.0)]
+  fit = fit_of(List.filled(each(1, 2), entry), [(10.0, 6.0), (20.0, 3.0)])
+  expect fit.summary() == "2 x A; unexplained [(10, 2)]; missing [(20, 1), (30, 2)]; misfit 0.4472"
+  expect fit.components.map(found => (found.index, found.coverage)) == [(0, 0.8)]
+  expect fit.shares() == [0.7778]
+}
+
+test "a fit's amounts and lists scale with the query, and nothing else does" {
+  unit = each(1.0, 1e200, 1e-200)
+  query = [(10.0, 5.0 * unit), (20.0, 4.0 * unit), (30.0, 2.0 * unit)]
+  fit = fit_of([[(10.0, 1.0), (20.0, 1.0)], [(20.0, 1.0), (30.0, 1.0)]], query)
+  expect fit.summary(unit)
+    == "4 x A + 1 x B; unexplained [(10, 1), (30, 1)]; missing [(20, 1)]; misfit 0.2582"
+  expect fit.shares() == [0.6545, 0.1636] and fit.scores() == [0.9487, 0.6325]
+}
+
+test "no amount goes below 0" {
+  fit = fit_of([[(10.0, 1.0)], [(10.0, 1.0), (20.0, 1.0)]], [(10.0, 1.0), (20.0, 3.0)])
+  expect fit.summary() == "2 x B; unexplained [(20, 1)]; missing [(10, 1)]; misfit 0.4472"
+}
+
+test "a fit leaves out an entry that needs a shift of its own" {
+  library = lettered([misalignment, [(89.6, 1.0), (179.2, 0.7), (268.8, 0.4)], [(400.0, 1.0)]])
+  query = PeakList.of([
+    (25.5, 1.2),
+    (51.0, 2.0),
+    (76.5, 0.8),
+    (91.392, 1.0),
+    (182.784, 0.7),
+    (274.176, 0.4),
+    (388.0, 1.0),
+  ])
+  matching = Matching.new(:relative(0.003), max_shift: :relative(0.05))
+  fit = library.fit(query, matching)
+  expect fit.shift is :relative(fraction) and fraction.is_near(0.02, 1e-12)
+  expect fit.summary() == "2 x A + 1 x B; unexplained [(388, 1)]; missing []; misfit 0.3384"
+  fan = library.explain(query, matching).components[2]
+  expect fan.label == "C" and fan.shift.value().is_near(-0.03, 1e-12)
+}
+
+test "the shift is that of the first hit that meets the thresholds" {
+  library =
+    lettered([[(10.0, 1.0), (500.0, 1.0)], [(30.0, 2.0), (60.0, 1.0)], [(40.0, 2.0), (60.0, 1.0)]])
+  query = PeakList.of([(11.0, 20.0), (29.5, 10.5), (39.5, 4.5)])
+  matching = Matching.new(:absolute(0.2), max_shift: :absolute(2.0))
+  expect library.search(query, matching)[0].label == "A"
+  fit = library.fit(query, matching)
+  expect fit.shift == :absolute(-0.5) and fit.shares() == [0.2286, 0.0571]
+  expect fit.summary()
+    == "4 x B + 1 x C; unexplained [(11, 20), (29.5, 2.5), (39.5, 2.5)]; "
+      + "missing [(59.5, 5)]; misfit 0.9081"
+  expect library.fit(query, matching, Thresholds { max_components: 0 }).shift == fit.shift
+}
+
+test "with no good hit there are no components, even if an entry would do with no shift" {
+  library = lettered([[(10.0, 1.0), (20.0, 1.0)]])
+  query = PeakList.of([(10.0, 1.0), (11.0, 9.0), (20.0, 1.0)])
+  expect library.fit(query, Matching.new(:absolute(0.2))).labels() == "A"
+  fit = library.fit(query, Matching.new(:absolute(0.2), max_shift: :relative(0.2)))
+  expect fit.shift == :relative(0.0) and fit.components.is_empty() and fit.misfit == 1.0
+}
+
+test "a query with no strength has a misfit of 0, and one with no library has 1" {
+  for fit in [fit_of([unbalance], []), fit_of([unbalance, []], [(25.0, 0.0)])] {
+    expect fit.summary() == "; unexplained []; missing []; misfit 0"
+  }
+
+  expect fit_of([], unbalance).summary() == "; unexplained [(25, 1)]; missing []; misfit 1"
+}
+
+test "at every scale, equal shares are in the library's order, and the last is dropped" {
+  unit = F64(each(1..50)) / 7.0
+  entries: List<List<(F64, F64)>> = [
+    [(30.0, 3.0), (40.0, 0.7)],
+    [(10.0, 3.0), (40.0, 0.7)],
+    [(20.0, 3.0), (40.0, 0.7)],
+  ]
+  query = [(10.0, 3.0 * unit), (20.0, 3.0 * unit), (30.0, 3.0 * unit), (40.0, 2.0 * unit)]
+  for most in 1..=3 {
+    expect fit_of(entries, query, Thresholds { max_components: most }).labels() == "ABC"[..most]
+  }
+}
+
+test "a candidate that was at 0 can be a component once another is dropped" {
+  entries: List<List<(F64, F64)>> = [
+    [(10.0, 1.0)],
+    [(20.0, 1.0)],
+    [(10.0, 1.0), (20.0, 1.0), (30.0, 0.1)],
+  ]
+  query = [(10.0, 1.0), (20.0, 1.0)]
+  expect fit_of(entries, query).labels() == "AB"
+  expect fit_of(entries, query, Thresholds { max_components: 1 }).labels() == "C"
+}
+
+test "a faint peak that only a dropped candidate pairs is unexplained in full" {
+  (entries, query) = ([unbalance, [(70.0, 1.0)]], [(25.0, 1.0), (70.0, 1e-30)])
+  expect fit_of(entries, query).unexplained == [Peak { position: 70.0, strength: 1e-30 }]
+  expect fit_of(entries, query, Thresholds { min_share: 0.0 }).labels() == "AB"
+}
+
+test "both lists leave out a paired peak's difference that's within the cutoffs" {
+  (offset, hum, count) = each((1e-9, 1.0, 0), (3e-9, 1.0, 1), (1e-6, 1e7, 0), (3e-6, 1e7, 1))
+  query = [(10.0, 1.0), (20.0, 1.0 + offset), (120.0, hum)]
+  fit = fit_of([[(10.0, 1.0), (20.0, 1.0)]], query, Thresholds { min_share: 0.0 })
+  expect fit.missing.size == count and fit.unexplained.size == count + 1
+}
+
+test "a fit finds a trace that shares a peak with a strong component" {
+  faint = each(1e-4, 1e-8, 1e-12)
+  query = [(25.0, 0.6), (50.0, 1.0), (75.0, 0.4 + faint), (90.0, faint)]
+  fit = fit_of([misalignment, [(75.0, 1.0), (90.0, 1.0)]], query, Thresholds { min_share: 0.0 })
+  expect fit.labels() == "AB" and fit.components[1].amount.is_near(faint, 1e-15)
+  expect fit.unexplained.is_empty() and fit.missing.is_empty()
+}
+
+test "a fit refuses a threshold that isn't a fraction" {
+  bad = each(-0.1, 50.0, F64.nan())
+  expect fit_of([], [], Thresholds { min_score: bad }) fails :bad_threshold
+  expect fit_of([], [], Thresholds { min_coverage: bad }) fails :bad_threshold
+  expect fit_of([], [], Thresholds { min_share: bad }) fails :bad_threshold
+}
+
+test "an amount that no float holds fails a fit, unless it's dropped" {
+  (ours, theirs) = each((1e200, 1e-200), (1e-200, 1e200), (2e-301, 3e22))
+  (entries, query) = ([unbalance, [(70.0, theirs)]], [(25.0, 2.0 * ours), (70.0, ours)])
+  expect fit_of(entries, query) fails :amount_out_of_range(1)
+  expect fit_of(entries, query, Thresholds { min_share: 0.5 }).labels() == "A"
+}
+
+test "a missing strength that no float holds is infinite" {
+  query = List.filled_by(16, at => (F64(at), 1.7e308))
+  entry = List.filled_by(16, at => (F64(at), 1.0)) + [(99.0, 4.0)]
+  fit = fit_of([entry], query)
+  expect fit.missing == [Peak { position: 99.0, strength: F64.infinity() }]
+  expect fit.misfit.is_near(F64(0.5).sqrt(), 1e-15)
+}

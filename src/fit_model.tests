@@ -1,0 +1,255 @@
+// A slow model of `fit`, written from the ticket. It tries every subset of the candidates, and
+// follows every way to settle a tie between amounts. Its pairs and hits come from `compare` and
+// `search`, which have models of their own.
+import ./comparison { Matching, compare }
+import ./distance { Distance }
+import ./library { Component, Fit, Library, Thresholds }
+import ./mixture_model {
+  Blend, anything, blend, delicate_strength, drawn_thresholds, is_good, whole_strength,
+}
+import ./model { Sketch, Width, drawn, length, library_of, moved, plain_score, rounding, shifted }
+import ./pairing { Pair }
+import ./peak_list { Peak }
+
+// Its amount and share are 1, until they're worked out.
+fn Blend.component(self, index: Size, shift: Distance, pairs: [Pair]) -> Component {
+  entry = @library.entries[index]
+  paired = pairs.sum(pair => entry.list.peaks[pair.entry].strength)
+  coverage = paired / entry.list.peaks.sum(peak => peak.strength)
+  score = plain_score(@query, entry.list, pairs)
+  Component { label: entry.label, index, amount: 1.0, score, coverage, share: 1.0, shift, pairs }
+}
+
+fn Blend.candidates(
+  self,
+  matching: Matching,
+  thresholds: Thresholds,
+  shift: Distance,
+) -> List<Component> {
+  var candidates = List<Component>()
+  for index, entry in @library.entries {
+    if @library.entries[..index].any(other => other.list.peaks == entry.list.peaks) { continue }
+    pairs = compare(@query, shifted(entry.list, shift), Matching.new(matching.tolerance)).pairs
+    found = @component(index, shift, pairs)
+    if not pairs.is_empty() and is_good(found, thresholds) { candidates.push(found) }
+  }
+
+  candidates
+}
+
+// `parts` has what each component predicts there.
+data Spot { position: F64, measured: F64, parts: List<F64> }
+
+fn Spot.shortfall(self) -> F64 { @measured - @parts.sum() }
+
+fn Blend.spots(self, components: [Component]) -> List<Spot> {
+  parts = List.filled(components.size, 0.0)
+  var paired =
+    @query.peaks.map(peak => Spot { position: peak.position, measured: peak.strength, parts })
+  var unpaired = List<Spot>()
+  for at, found in components {
+    for index, peak in @library.entries[found.index].list.peaks {
+      if found.pairs.first_where(pair => pair.entry == index) is some(pair) {
+        paired[pair.query].parts[at] = found.amount * peak.strength
+        continue
+      }
+
+      position = moved(peak.position, found.shift)
+      place = unpaired.find_where(spot => spot.position == position) else unpaired.size
+      unpaired.grow_to(place + 1, Spot { position, measured: 0.0, parts })
+      unpaired[place].parts[at] += found.amount * peak.strength
+    }
+  }
+
+  paired + unpaired
+}
+
+// Solves the normal equations of the candidates whose bits are set, with the others at 0. Returns
+// none unless there's just one solution, and it has them all above 0.
+fn solved(spots: [Spot], count: Size, subset: Int) -> List<F64>? {
+  is_in = List.filled_by(count, at => ((subset >> at) & 1) == 1)
+  var rows = List.filled_by(count, i => {
+    if not is_in[i] { return List.filled_by(count + 1, j => F64(Int(i == j))) }
+    List.filled_by(count, j => spots.sum(spot => spot.parts[i] * spot.parts[j]))
+      + [spots.sum(spot => spot.parts[i] * spot.measured)]
+  })
+
+  for i in 0..count {
+    if rows[i][i] < 1e-9 { return none }
+    pivot = rows[i].map(value => value / rows[i][i])
+    rows = rows.map(row => List.filled_by(count + 1, j => row[j] - row[i] * pivot[j]))
+    rows[i] = pivot
+  }
+
+  amounts = rows.map(row => row[count])
+  if amounts.map(amount => amount > 1e-10) == is_in { amounts } else { none }
+}
+
+// Whether more of one candidate would lower the squared differences.
+fn would_help(spots: [Spot], amounts: [F64], candidate: Size) -> Bool {
+  slope = spots.sum(spot => {
+    var shortfall = spot.measured
+    for at, amount in amounts { shortfall -= amount * spot.parts[at] }
+    shortfall * spot.parts[candidate]
+  })
+
+  slope > 1e-9
+}
+
+fn share_of(spots: [Spot], at: Size) -> F64 {
+  explained = spots.sum(spot => {
+    spot.parts[at] * if spot.shortfall() < 0.0 { spot.measured / spot.parts.sum() } else { 1.0 }
+  })
+
+  explained / spots.sum(spot => spot.measured)
+}
+
+fn Blend.ranked(self, candidates: [Component], amounts: [F64]) -> List<Component> {
+  var present =
+    List.filled_by(amounts.size, at => Component { ..candidates[at], amount: amounts[at] })
+  present.retain(found => found.amount > 0.0)
+  spots = @spots(present)
+  for at in 0..present.size { present[at].share = share_of(spots, at) }
+  present.sort_with((a, b) => a.share > b.share * (1.0 + 1e-11))
+  present
+}
+
+// Every list of components that the rules allow.
+fn Blend.outcomes(self, candidates: [Component], thresholds: Thresholds) -> List<List<Component>> {
+  (spots, count) = (@spots(candidates), candidates.size)
+  solutions =
+    List.filled_by(1 << count, subset => solved(spots, count, subset)).filter_map(it => it)
+  var outcomes = List<List<Component>>(), seen = Set<List<Int>>()
+  var waiting: List<List<Int>> = [List.filled_by(count, at => at)]
+  while waiting.pop() is some(remaining) {
+    if not seen.add(remaining) { continue }
+    for amounts in solutions {
+      is_allowed = remaining.count(at => amounts[at] > 0.0) == amounts.count(amount => amount > 0.0)
+      if not is_allowed or remaining.any(at => would_help(spots, amounts, at)) { continue }
+      present = @ranked(candidates, amounts)
+      is_too_many = thresholds.max_components is some(most) and present.size > most
+      if is_too_many or present.any(found => not is_good(found, thresholds)) {
+        dropped = present[present.size - 1].index
+        waiting.push(remaining.filter(at => candidates[at].index != dropped))
+      } else {
+        outcomes.push(present)
+      }
+    }
+  }
+
+  outcomes
+}
+
+fn are_alike(ours: [Component], theirs: [Component]) -> Bool {
+  ours.size == theirs.size
+    and List.filled_by(ours.size, at => (ours[at], theirs[at])).all(((a, b)) => {
+      (a.index, a.label, a.shift, a.pairs) == (b.index, b.label, b.shift, b.pairs)
+        and a.amount.is_near(b.amount, 1e-10)
+        and a.score.is_near(b.score, rounding)
+        and a.coverage.is_near(b.coverage, 1e-12)
+    })
+}
+
+fn Blend.expect_as_modeled(self, matching: Matching, thresholds: Thresholds) {
+  fit = @library.fit(@query, matching, thresholds)
+  @expect_consistent(fit)
+  hits = @library.search(@query, matching).map(hit => @component(hit.index, hit.shift, hit.pairs))
+  if hits.first_where(found => is_good(found, thresholds)) is some(first) {
+    expect fit.shift == first.shift
+    allowed = @outcomes(@candidates(matching, thresholds, first.shift), thresholds)
+    expect allowed.any(components => are_alike(fit.components, components))
+  } else {
+    expect fit.shift.value() == 0.0 and fit.components.is_empty()
+  }
+}
+
+// Works the rest of an answer out from its components, and checks that their amounts are the best.
+fn Blend.expect_consistent(self, fit: Fit) {
+  (spots, size) = (@spots(fit.components), length(@query))
+  for at, found in fit.components {
+    expect found.share.is_near(share_of(spots, at), 2e-11 * found.share)
+
+    // The squared differences are convex in the amounts, so they're least where they have no slope.
+    slope = spots.sum(spot => spot.parts[at] * spot.shortfall())
+    expect slope.abs() <= 1e-14 * size * spots.sum(spot => spot.parts[at])
+  }
+
+  error = spots.sum(spot => spot.shortfall().powi(2)).sqrt()
+  expect 0.0 <= fit.misfit <= 1.0
+  expect fit.misfit.is_near(if size == 0.0 { 0.0 } else { error / size }, 1e-14)
+  expect_differences(fit.unexplained, spots, sign: 1.0)
+  expect_differences(fit.missing, spots.sorted_by(spot => spot.position), sign: -1.0)
+}
+
+fn expect_differences(listed: [Peak], spots: [Spot], sign: F64) {
+  strongest = spots.map(spot => spot.measured).max() else 0.0
+  var next = 0
+  for spot in spots {
+    is_paired = spot.measured > 0.0 and spot.parts.sum() > 0.0
+    cutoff = if is_paired { max(1e-9 * spot.measured, 1e-13 * strongest) } else { 0.0 }
+
+    // Rounding decides a difference that's this near to its cutoff.
+    (difference, slack) =
+      (sign * spot.shortfall(), 2e-15 * spot.parts.sum() + 2e-16 * spot.measured)
+    if listed.get(next) is some(peak)
+        and peak.position == spot.position
+        and peak.strength > cutoff
+        and peak.strength.is_near(difference, slack) {
+      next += 1
+    } else {
+      expect difference <= cutoff + slack
+    }
+  }
+
+  expect next == listed.size
+}
+
+type Sketches = List<Sketch> where it.size <= 6
+
+test "a fit of any small lists agrees with the model" (
+  entries: Sketches,
+  sketch: Sketch,
+  width: Width,
+  limit: Width,
+  seed: u32,
+) {
+  mixed = Blend { library: library_of(entries + entries.first_items(2)), query: drawn(sketch) }
+  for thresholds in [anything, drawn_thresholds(seed)] {
+    mixed.expect_as_modeled(Matching.new(width.distance(), limit.shift_limit()), thresholds)
+  }
+}
+
+test "a fit of a true mixture agrees with the model" (
+  seeds: (u32, u32),
+  width: Width,
+  limit: Width,
+) {
+  mixed = blend(seeds.0, whole_strength)
+  for thresholds in [Thresholds {}, drawn_thresholds(seeds.1)] {
+    mixed.expect_as_modeled(Matching.new(:absolute(0.2)), thresholds)
+    mixed.expect_as_modeled(Matching.new(width.distance(), limit.shift_limit()), thresholds)
+  }
+}
+
+test "among faint peaks and near ties, no other amounts give a smaller misfit" (
+  seeds: (u32, u32),
+  width: Width,
+  limit: Width,
+) {
+  mixed = blend(seeds.0, delicate_strength)
+  for matching in [
+    Matching.new(:absolute(0.2)),
+    Matching.new(width.distance(), limit.shift_limit()),
+  ] {
+    for thresholds in [anything, drawn_thresholds(seeds.1)] {
+      mixed.expect_consistent(mixed.library.fit(mixed.query, matching, thresholds))
+    }
+  }
+}
+
+test "a faint unpaired peak is missing at the position of a query's peak that's explained" {
+  mixed = blend(2_700_093_663, delicate_strength)
+  fit = mixed.library.fit(mixed.query, Matching.new(:relative(0.25)), anything)
+  expect fit.missing.any(peak => peak.strength < 1e-20)
+  mixed.expect_consistent(fit)
+}

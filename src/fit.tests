@@ -1,3 +1,5 @@
+import random
+
 const unbalance: List<(F64, F64)> = [(25.0, 1.0)]
 const misalignment: List<(F64, F64)> = [(25.0, 0.6), (50.0, 1.0), (75.0, 0.4)]
 const both_faults: List<(F64, F64)> = [(25.0, 5.6), (50.0, 1.0), (75.0, 0.4)]
@@ -204,4 +206,24 @@ test "a missing strength that no float holds is infinite" {
   fit = fit_of([entry], query)
   expect fit.missing == [Peak { position: 99.0, strength: F64.infinity() }]
   expect fit.misfit.is_near(F64(0.5).sqrt(), 1e-15)
+}
+
+// Twelve entries each have most of the same thirty peaks.
+test "a noiseless mixture of three related spectra is recovered, beside any hum" (seed: u32) {
+  var rng = random.new(seed), library = Library.new(), totals = List.filled(30, 0.0)
+  amounts = List.filled_by(12, index => if index % 4 == 1 { 1.0 + rng.float() } else { 0.0 })
+  for amount in amounts {
+    strengths = List.filled_by(30, _ => if rng.chance(0.8) { 0.2 + rng.float() } else { 0.0 })
+    for at, strength in strengths { totals[at] += amount * strength }
+    library.add("relative", PeakList.of(List.filled_by(30, at => (F64(10 * at), strengths[at]))))
+  }
+
+  peaks = List.filled_by(30, at => (F64(10 * at) + 1.5, totals[at]))
+  matching = Matching.new(:absolute(0.2), max_shift: :absolute(2.0))
+  for (hum, min_share) in [(0.0, 0.01), (0.0, 0.0), (100.0, 0.01), (1e30, 0.0)] {
+    fit = library.fit(PeakList.of(peaks + [(-50.0, hum)]), matching, Thresholds { min_share })
+    expect fit.shift.value().is_near(1.5, 1e-12) and fit.components.size == 3
+    expect fit.components.all(found => found.amount.is_near(amounts[found.index], 1e-13))
+    expect fit.missing.is_empty() and fit.unexplained.size == Int(hum > 0.0)
+  }
 }

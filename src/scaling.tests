@@ -2,7 +2,9 @@
 // that nearly tie.
 import ./comparison { Matching, compare }
 import ./library { CantExplain, Library }
-import ./mixture_model { Blend, anything, blend, delicate_strength, drawn_thresholds, subtracted }
+import ./mixture_model {
+  Blend, anything, blend, delicate_strength, drawn_thresholds, subtracted, whole_strength,
+}
 import ./model { Scale, Width, plain_score, rounding, tabled_score }
 import ./peak_list { PeakList, greatest_strength }
 
@@ -138,5 +140,46 @@ fn expect_same_scores(mixed: Blend, matching: Matching, factor: F64) {
     expect found.pairs.any(pair => drift * entry.peaks[pair.entry].strength <= noise)
     noise += drift * found.pairs.sum(pair => entry.peaks[pair.entry].strength)
     left = subtracted(query, left, entry, found.pairs, expected.amount)
+  }
+}
+
+test "a power of two changes only a fit's amounts and strengths" (
+  seed: u32,
+  width: Width,
+  limit: Width,
+  doublings: Doublings,
+) {
+  Blend { library, query } = blend(seed, delicate_strength)
+  matching = Matching.new(width.distance(), limit.shift_limit())
+  factor = F64(1.0).ldexp(doublings)
+  for thresholds in [anything, drawn_thresholds(seed)] {
+    var expected = library.fit(query, matching, thresholds)
+    for edit found in expected.components { found.amount *= factor }
+    for edit peak in expected.unexplained { peak.strength *= factor }
+    for edit peak in expected.missing { peak.strength *= factor }
+    expect library.fit(scaled(query, factor), matching, thresholds) == expected
+  }
+}
+
+// Whole strengths make amounts and shares tie. Each peak has one partner, so pairings don't.
+test "no scale changes a fit's components, or how their ties are settled" (
+  seed: u32,
+  scale: Scale,
+) {
+  Blend { library, query } = blend(seed, whole_strength)
+  (matching, factor) = (Matching.new(:absolute(0.2)), factor_of(scale))
+  for thresholds in [anything, drawn_thresholds(seed)] {
+    plain = library.fit(query, matching, thresholds)
+    other = library.fit(scaled(query, factor), matching, thresholds)
+    expect other.components.map(found => found.index) == plain.components.map(found => found.index)
+    expect other.unexplained.size == plain.unexplained.size
+    expect other.missing.size == plain.missing.size
+    expect other.misfit.is_near(plain.misfit, 1e-14)
+    for at, found in other.components {
+      expected = plain.components[at]
+      expect found.score.is_near(expected.score, rounding)
+      expect found.share.is_near(expected.share, 1e-12)
+      expect (found.amount / factor).is_near(expected.amount, 1e-11)
+    }
   }
 }

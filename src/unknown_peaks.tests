@@ -145,3 +145,25 @@ fn is_tie_settled_differently(
 
   has_changed
 }
+
+// Each peak has one partner, so no pairings tie, and the amounts have to be the same to the last
+// bit.
+test "an unknown peak changes no component or amount of a fit, while each has its min_share" (
+  seed: u32,
+  strengths: Strengths,
+  place: Place,
+) {
+  Blend { library, query } = blend(seed, (edit rng) => strengths.draw(edit rng))
+  matching = Matching.new(:absolute(0.2))
+  least_share = library.fit(query, matching).components.last()?.share else 1.0
+  strongest = query.peaks.sum(peak => peak.strength) * max(least_share / 0.01 - 1.0, 0.0)
+  for (strength, thresholds) in [
+    (strongest * 1e-9, Thresholds {}),
+    (strongest, Thresholds {}),
+    (1e200, Thresholds { min_share: 0.0 }),
+  ] {
+    noisy = with_peak(query, Peak { position: F64(place) + 0.5, strength })
+    expect library.fit(noisy, matching, thresholds).components.map(found => found.outline(noisy))
+      == library.fit(query, matching, thresholds).components.map(found => found.outline(query))
+  }
+}

@@ -1,6 +1,6 @@
 // Uses the package at full size, on noisy measurements whose sources are known, and prints how long
 // each call took. It panics if a source isn't found.
-import peaksearch { Distance, Library, Matching, Peak, PeakList, compare }
+import peaksearch { Distance, Library, Matching, Peak, PeakList, Thresholds, compare }
 import random { Rng }
 
 const library_size = 10_000
@@ -82,6 +82,39 @@ fn check_long_list(edit rng: Rng, size: Size, max_shift: F64) {
   }
 }
 
+const relatives = 200
+
+// The library's first entries are replaced by relatives, whose peaks come from one pool of places.
+// The query is an exact mixture of every second one, or of them all, which makes each a candidate.
+fn check_fit(edit rng: Rng, others: Library, pool: Size, stride: Size) {
+  amounts = List.filled_by(relatives, at => if at % stride == 0 { 1.0 + rng.float() } else { 0.0 })
+  var library = Library.new(), places = List.filled_by(pool, place => place)
+  var totals = List.filled(pool, 0.0)
+  for amount in amounts {
+    rng.shuffle(edit places)
+    peaks = places[..peaks_per_entry].map(place => (place, rng.normal().exp()))
+    for (place, strength) in peaks { totals[place] += amount * strength }
+    library.add("relative", PeakList.of(peaks.map(peak => (F64(peak.0) * 10.0, peak.1))))
+  }
+
+  for entry in others.entries[relatives..] { library.add(entry.label, entry.list) }
+  query = PeakList.of(List.filled_by(pool, place => (F64(place) * 10.0 + 3.0, totals[place])))
+  matching = Matching.new(tolerance, :absolute(5.0))
+  name = "fit {relatives} candidates over {pool} places"
+  fit = timed(name, () => library.fit(query, matching, Thresholds { min_share: 0.0 }))
+  is_right = fit.components.size == relatives / stride
+    and fit.components.all(found => found.amount.is_near(amounts[found.index], 1e-12))
+  if not is_right {
+    panic("the amounts are {fit.components.map(found => found.amount)}")
+  }
+
+  if not (fit.unexplained + fit.missing).is_empty() { panic("the misfit is {fit.misfit}") }
+
+  few = Thresholds { min_share: 0.0, max_components: 3 }
+  kept = timed("{name}, keeping 3", () => library.fit(query, matching, few)).components
+  if kept.size != 3 { panic("{kept.size} components were kept") }
+}
+
 fn main() {
   var rng = random.new(1), library = Library.new()
   for index in 0..library_size {
@@ -92,4 +125,6 @@ fn main() {
   check_mixture(edit rng, library, offset: 3.0, max_shift: 5.0)
   check_long_list(edit rng, 1000, max_shift: 25_000.0)
   check_long_list(edit rng, 10_000, max_shift: 5.0)
+  check_fit(edit rng, library, pool: 300, stride: 2)
+  check_fit(edit rng, library, pool: 4000, stride: 1)
 }

@@ -3,7 +3,7 @@
 import ./distance { Distance, is_length, is_shift_limit }
 import ./pairing { Pair, best_pairing }
 import ./peak_list { PeakList }
-import ./rules { agreement_of, is_fair_pairing, is_unbeaten }
+import ./rules { agreement_of, is_allowed_shift, is_fair_pairing, is_unbeaten }
 import ./shifting { best_shifted_pairing }
 
 // The rules for pairing peaks.
@@ -74,6 +74,17 @@ pub fn compare_at(
   matching: Matching,
   shift: Distance,
 ) -> Comparison {
+  proved require is_allowed_shift(shift, matching.max_shift)
+  claim is_fair_pairing(result.pairs, shift, query, entry, matching)
+  claim result.pairs.is_empty() or 0.0 < result.score <= 1.0
+  claim is_unbeaten(
+    agreement_of(result.pairs, query, entry),
+    query,
+    entry,
+    matching.tolerance,
+    shift,
+  )
+
   found = best_pairing(query, entry, matching.tolerance, shift)
   Comparison { score: cosine(found.agreement, query, entry), shift, pairs: found.pairs }
 }

@@ -23,6 +23,37 @@ pub fn Library.fit(
   matching: Matching,
   thresholds: Thresholds = Thresholds {},
 ) -> Fit fails CantExplain {
+  spec minimums = [thresholds.min_score, thresholds.min_coverage, thresholds.min_share]
+
+  claim (fails :bad_threshold) == minimums.any(minimum => not (0.0 <= minimum <= 1.0))
+  claim if succeeds { is_allowed_shift(result.shift, matching.max_shift) }
+  claim if succeeds {
+    every found in result.components {
+      is_fair_component(found, @entries, query, matching)
+        and is_best_at(result.shift, found, @entries, query, matching)
+        and is_good_match(found, thresholds)
+    }
+  }
+
+  claim if succeeds {
+    are_different_entries(result.components) and are_by_share(result.components)
+  }
+
+  claim if succeeds and thresholds.max_components is some(most) { result.components.size <= most }
+  claim if succeeds {
+    every peak in result.missing { peak.strength > 0.0 }
+  }
+
+  // What's left has one peak for each of the query's, so none is reported twice or lost.
+  claim if succeeds {
+    any rest: PeakList {
+      identical(result.unexplained, rest.peaks.filter(peak => peak.strength > 0.0))
+        and is_remainder_of(rest.peaks, query.peaks)
+        and keeps_unpaired(rest.peaks, query.peaks, result.components)
+        and are_subtracted(rest.peaks, query.peaks, result.components, @entries)
+    }
+  }
+
   if not thresholds.are_fractions() { fail :bad_threshold }
   var shift = matching.max_shift.with_value(0.0), candidates = List<Component>()
   if @leading_shift(query, matching, thresholds) is some(leading) {
@@ -51,6 +82,8 @@ fn Library.leading_shift(
   matching: Matching,
   thresholds: Thresholds,
 ) -> Distance? {
+  claim if result is some(shift) { is_allowed_shift(shift, matching.max_shift) }
+
   for hit in @search(query, matching) {
     coverage = coverage_of(@entries[hit.index].list, hit.pairs)
     if thresholds.admit(hit.score, coverage) { return hit.shift }
@@ -67,8 +100,18 @@ fn Library.candidates(
   thresholds: Thresholds,
   shift: Distance,
 ) -> List<Component> {
+  proved require is_allowed_shift(shift, matching.max_shift)
+  claim are_different_entries(result)
+  claim every found in result {
+    is_fair_component(found, @entries, query, matching)
+      and is_best_at(shift, found, @entries, query, matching)
+      and thresholds.admit(found.score, found.coverage)
+  }
+
   var candidates = List<Component>()
   for index, entry in @entries {
+    invariant every found in candidates { found.index < index }
+
     Comparison { score, pairs, .. } = compare_at(query, entry.list, matching, shift)
     if pairs.is_empty() { continue }
     coverage = coverage_of(entry.list, pairs)
@@ -108,10 +151,19 @@ fn survivors(
   candidates: [Component],
   thresholds: Thresholds,
 ) -> List<Component> {
+  proved require are_different_entries(candidates)
+  claim are_different_entries(result) and are_by_share(result)
+  claim if thresholds.max_components is some(most) { result.size <= most }
+  claim every found in result {
+    meets(found.share, thresholds.min_share) and any candidate in candidates {
+      identical(found, Component { ..candidate, amount: found.amount, share: found.share })
+    }
+  }
+
   loop {
     shares = overlay.shares()
     var ranked = List.filled_by(candidates.size, at => at).filter(at => overlay.is_present(at))
-    ranked.sort_by(at => (-shares[at], at))
+    ranked.sort_by(at => (-shares[at], candidates[at].index))
     weakest = ranked.last() else return []
     has_room = ranked.size <= (thresholds.max_components else ranked.size)
     if has_room and ranked.all(at => meets(shares[at], thresholds.min_share)) {

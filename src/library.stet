@@ -8,8 +8,9 @@ import ./overlay { Layer, Overlay }
 import ./pairing { Pair }
 import ./peak_list { Peak, PeakList }
 import ./rules {
-  are_different_entries, are_ranked, are_subtracted, is_fair_component, is_fair_pairing,
-  is_good_match, is_paired, is_remainder_of, keeps_unpaired, outranks,
+  are_by_share, are_different_entries, are_ranked, are_subtracted, is_allowed_shift, is_best_at,
+  is_fair_component, is_fair_pairing, is_good_match, is_paired, is_remainder_of, keeps_unpaired,
+  outranks,
 }
 import ./subtraction { explained_parts, fitted_amount, share_removed, subtract, subtract_together }
 

@@ -123,6 +123,20 @@ pub spec fn is_fair_component(
     and is_fair_pairing(found.pairs, found.shift, query, entry.list, matching)
 }
 
+// The component has this shift, and no pairing there agrees better than its own.
+pub spec fn is_best_at(
+  shift: Distance,
+  found: Component,
+  entries: [Entry],
+  query: PeakList,
+  matching: Matching,
+) -> Bool {
+  entry = entries.get(found.index) else return false
+  agreement = agreement_of(found.pairs, query, entry.list)
+  identical(found.shift, shift)
+    and is_unbeaten(agreement, query, entry.list, matching.tolerance, shift)
+}
+
 // A value within a millionth part of its minimum meets it.
 pub spec fn is_good_match(found: Component, thresholds: Thresholds) -> Bool {
   nearly = 1.0 - 1e-6
@@ -135,6 +149,16 @@ pub spec fn is_good_match(found: Component, thresholds: Thresholds) -> Bool {
 pub spec fn are_different_entries(components: [Component]) -> Bool {
   every later in 0..components.size {
     every earlier in 0..later { components[earlier].index != components[later].index }
+  }
+}
+
+// The greatest share comes first, and ties are in the library's order.
+pub spec fn are_by_share(components: [Component]) -> Bool {
+  every later in 0..components.size {
+    every earlier in 0..later {
+      (a, b) = (components[earlier], components[later])
+      a.share > b.share or (a.share == b.share and a.index < b.index)
+    }
   }
 }
 

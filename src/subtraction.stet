@@ -3,7 +3,7 @@
 import ./library { Component, Entry }
 import ./pairing { Pair }
 import ./peak_list { Peak, PeakList, greatest_strength }
-import ./rules { has_lost, is_paired, is_remainder_of }
+import ./rules { are_subtracted, has_lost, is_paired, is_remainder_of, keeps_unpaired }
 
 // Returns the factor that takes the entry's strengths to the query's. At the ends of a float's
 // range, it may be 0 or infinite.
@@ -87,24 +87,82 @@ pub fn subtract(
 
 // Returns what's left of each peak, once all that the components predict for it is taken away.
 pub fn subtract_together(query: PeakList, components: [Component], entries: [Entry]) -> PeakList {
-  // The cutoffs aren't for a peak that no component pairs, so it has none here.
-  var predicted = List<F64?>.filled(query.peaks.size, none)
-  for found in components {
-    for pair in found.pairs {
-      taken = found.amount * entries[found.index].list.peaks[pair.entry].strength
-      predicted[pair.query] = (predicted[pair.query] else 0.0) + taken
+  proved require every found in components {
+    found.index < entries.size and found.amount.is_finite() and found.amount > 0.0
+  }
+
+  claim is_remainder_of(result.peaks, query.peaks)
+  claim keeps_unpaired(result.peaks, query.peaks, components)
+  claim are_subtracted(result.peaks, query.peaks, components, entries)
+
+  predicted = predictions(query, components, entries)
+  prove every found in components {
+    every pair in found.pairs {
+      strength = query.peaks[pair.query].strength
+      part = found.amount * entries[found.index].list.peaks[pair.entry].strength
+      predicted[pair.query] is some(total) and strength - total <= strength - part
     }
   }
 
   strongest = greatest_strength(query.peaks)
-  var peaks = copy query.peaks
-  for at, peak in query.peaks {
-    if predicted[at] is some(taken) {
-      peaks[at].strength = remainder(peak.strength, taken, strongest)
+  PeakList.of_checked(List.filled_by(query.peaks.size, at => {
+    peak = query.peaks[at]
+    taken = predicted[at] else return peak
+    Peak { ..peak, strength: remainder(peak.strength, taken, strongest) }
+  }))
+}
+
+// For each of the query's peaks. One that no component pairs has none, so the cutoffs spare it.
+fn predictions(query: PeakList, components: [Component], entries: [Entry]) -> List<F64?> {
+  proved require every found in components {
+    found.index < entries.size and found.amount.is_finite() and found.amount > 0.0
+  }
+
+  claim result.size == query.peaks.size and are_from(result, components)
+  claim every found in components {
+    includes(result, entries[found.index].list, found.pairs, found.amount)
+  }
+
+  var predicted = List<F64?>.filled(query.peaks.size, none)
+  for count, found in components {
+    invariant are_from(predicted, components)
+    invariant every earlier in components[..count] {
+      includes(predicted, entries[earlier.index].list, earlier.pairs, earlier.amount)
+    }
+
+    entry = entries[found.index].list
+    for done, pair in found.pairs {
+      invariant are_from(predicted, components)
+      invariant includes(predicted, entry, found.pairs[..done], found.amount)
+      invariant every earlier in components[..count] {
+        includes(predicted, entries[earlier.index].list, earlier.pairs, earlier.amount)
+      }
+
+      part = found.amount * entry.peaks[pair.entry].strength
+      predicted[pair.query] = (predicted[pair.query] else 0.0) + part
     }
   }
 
-  PeakList.of_checked(peaks)
+  predicted
+}
+
+// Each prediction is 0 or more, and is for a peak that a component pairs.
+spec fn are_from(predicted: [F64?], components: [Component]) -> Bool {
+  every at, prediction in predicted {
+    if prediction is some(total) {
+      total >= 0.0 and any found in components { is_paired(at, found.pairs) }
+    }
+  }
+}
+
+// Each paired peak's prediction is at least this amount of its partner.
+spec fn includes(predicted: [F64?], entry: PeakList, pairs: [Pair], amount: F64) -> Bool {
+  every pair in pairs {
+    pair.query < predicted.size
+      and predicted[pair.query] is some(total)
+      and entry.peaks.get(pair.entry) is some(partner)
+      and total >= amount * partner.strength
+  }
 }
 
 // Less than this fraction of a peak is rounding error. If it were kept, an exact mixture would have

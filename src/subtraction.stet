@@ -125,11 +125,6 @@ fn predictions(query: PeakList, components: [Component], entries: [Entry]) -> Li
 
   var predicted = List<F64?>.filled(query.peaks.size, none)
   for count, found in components {
-    invariant are_from(predicted, components)
-    invariant every earlier in components[..count] {
-      includes(predicted, entries[earlier.index].list, earlier.pairs, earlier.amount)
-    }
-
     entry = entries[found.index].list
     for done, pair in found.pairs {
       invariant are_from(predicted, components)

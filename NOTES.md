@@ -42,3 +42,4 @@
 - An unpaired peak is measured as 0 even where the query has a peak at exactly its position. That position can then be in both lists, or twice in `missing`, with the query's peak first.
 - The shift is reported even if the hit that gave it isn't a component. A shift of 0 is of the same kind as `max_shift`.
 - Scaling the query, or adding an unknown peak, can settle a tie between hits or pairings the other way, or round the shift so that a pair crosses the edge of the tolerance. Any of those can change the components.
+- Scores are good to about 1e-9. So with a `min_share` low enough to allow an unknown peak about a billion times the rest, rounding picks the first hit, and with it the shift.

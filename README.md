@@ -49,6 +49,7 @@ demo/main.stet diagnoses a pump, with a relative tolerance and shift. Build it w
 | `Library.new()`, `library.add(label, list)` | Builds a library, whose `.entries` you can read. Labels may repeat. |
 | `library.search(query, matching, top)` | Returns a hit for each entry that has a pair, best first, or just the `top` few. A hit has a `label`, an `index`, and what `compare` returns. |
 | `library.explain(query, matching, thresholds)` | Returns `components` and the `unexplained` peaks. Fails with `CantExplain` if a threshold isn't from 0 to 1, or an amount doesn't fit in a float. |
+| `library.fit(query, matching, thresholds)` | Fits all the amounts together. Returns one `shift`, the `components`, the `unexplained` and `missing` peaks, and a `misfit`. It has the same defaults and failures as `explain`. |
 
 **The score** is the cosine of the two lists, from 0 to 1. It's good to about eight places for lists of 100 peaks, and seven for 10,000. Unpaired peaks on either side lower it, and strong peaks count most. To give weak peaks more say in a search, pass the square roots of the strengths.
 
@@ -60,13 +61,13 @@ demo/main.stet diagnoses a pump, with a relative tolerance and shift. Build it w
 
 **The shift** takes the entry's positions to the query's, as `shift.move(position)` does. An absolute one is added, and a relative one multiplies them by 1 plus its value. It's chosen for the best score, so a tolerance much wider than your peaks' wobble makes it less precise. A wide `max_shift` also lets more wrong entries match by chance.
 
-**A mixture** is found by subtracting the best good match, and searching what's left, until there isn't one. Each entry is used at most once, and no choice is revised, so entries that share most of their peaks may be mistaken for each other. A component has a hit's fields, its `coverage` and `share`, and the `amount` that the entry's strengths were multiplied by. To change what counts as good, pass for example `Thresholds { min_share: 0.001 }`.
+**A mixture** is found, in `explain`, by subtracting the best good match, and searching what's left, until there isn't one. Each entry is used at most once, and no choice is revised, so entries that share most of their peaks may be mistaken for each other. A component has a hit's fields, its `coverage` and `share`, and the `amount` that the entry's strengths were multiplied by. To change what counts as good, pass for example `Thresholds { min_share: 0.001 }`.
 
 | Threshold | Default | What it limits |
 |-|-|-|
-| `min_score` | 0 | The score against what's left of the query |
+| `min_score` | 0 | The score against what's left of the query, or in a fit, all of it |
 | `min_coverage` | 0.6 | The fraction of the entry's total strength that's paired |
-| `min_share` | 0.01 | The fraction of the query's total strength that's removed |
+| `min_share` | 0.01 | The fraction of the query's total strength that's explained |
 | `max_components` | none | The number of components |
 
 With these defaults, a peak that no entry can pair, such as mains hum or a solvent line, changes neither the components nor their amounts, up to rounding, so long as each still has its `min_share`. It does lower their scores, so it can hide them if you raise `min_score`. The defaults have limits:
@@ -74,9 +75,49 @@ With these defaults, a peak that no entry can pair, such as mains hum or a solve
 - Chance matches call for a higher `min_coverage`. They're likelier the more crowded the query is.
 - Components whose weak peaks weren't detected call for a lower `min_coverage`.
 
+## `fit` or `explain`?
+
+Choose `fit` when entries share peaks, as faults share harmonics and related compounds share fragments, and your instrument has one shift. `explain` gives a shared peak to whichever entry comes first, so it can miss a component or get its amount wrong. Choose `explain` when components may each have their own shift, or when something that isn't in the library overlaps a component's peak, since a median resists that and a fit doesn't. It's also much faster where thousands of entries meet the thresholds.
+
+```stet
+var faults = Library.new()
+faults.add("unbalance", PeakList.of([(25.0, 1.0)]))
+faults.add("misalignment", PeakList.of([(25.0, 0.6), (50.0, 1.0), (75.0, 0.4)]))
+
+query = PeakList.of([(25.0, 5.6), (50.0, 1.0), (75.0, 0.4)])
+fit = faults.fit(query, Matching.new(:absolute(0.2)))
+for found in fit.components { Console.print("{found.amount.to_fixed(2)} x {found.label}") }
+```
+```text
+5.00 x unbalance
+1.00 x misalignment
+```
+
+A fit has four steps:
+1. **The shift** is that of a search's first hit that meets `min_score` and `min_coverage`. If there's none, it's 0, and there are no components.
+2. **The candidates** are the entries that have a pair, and meet those two thresholds, at exactly that shift. Several may pair the same peak. Of identical entries, only the first counts.
+3. **The amounts,** each 0 or more, have the least sum of squared differences between predicted and measured strengths. A candidate's unpaired peak is measured as 0, and those at exactly the same position add up.
+4. **The least share is dropped,** and the rest are refitted, until those above 0 meet `min_share` and `max_components`. In a tie, the last added goes. Where more is predicted than measured, the shares divide the measured strength in proportion.
+
+| Field | What it holds |
+|-|-|
+| `components` | The same fields as from `explain`. The greatest share is first, and ties are in the library's order. |
+| `unexplained` | Each query peak that's stronger than predicted, with the difference. |
+| `missing` | Where more was predicted than measured, with the difference, in order of position. That's the query peak's position, or an unpaired peak's shifted one. |
+| `misfit` | The square root of: the sum of squared differences, over the sum of the query's squared strengths. It's from 0 to 1, and unknown peaks count in it. |
+
+Both lists leave out a paired peak's difference if it's at most a billionth of that peak, or 1e-13 of the query's strongest.
+
+What's said above of thresholds and unknown peaks holds for a fit too. It has limits of its own:
+- Noise lets in small false components, which calls for a higher `min_share`.
+- A wrong first hit gives a wrong shift, at which the true components may not pair at all. A high `misfit` is a sign of that. Keep `max_shift` as narrow as you can.
+- If one mixture of entries predicts just what another does, no measurement can tell them apart. You get one of them, the same on every run.
+
 ## Speed
 
 A search of 10,000 entries of 40 peaks took about 15 ms, or 100 ms with a `max_shift` of 25 tolerances. `explain` takes one search for each component, and one more. It took three times that on a query so crowded that nearly every entry met `min_coverage`. A comparison's time and memory grow with the number of pairs that are within `max_shift` and the tolerance of each other, so long, crowded lists are slow: two of 1,000 peaks, with any shift allowed, took 0.3 s and 140 MB. Where each peak has several partners within tolerance, time grows faster than that number: two lists of 8,000 peaks, with four partners each and a `max_shift` of 2.5 tolerances, took from 0.5 to 8 s.
+
+A fit against 10,000 entries of 40 peaks, 200 of them candidates, took up to 0.5 s. Where candidates share peaks, its time can grow with the cube of their number, and its memory with the square: 1,000 took up to 4 s, and 2,000 up to 40 s. A crowded query or a low `min_coverage` can make most of a library candidates, so raise `min_coverage` or `min_score` if a fit is slow.
 
 ## What's proved
 
@@ -87,7 +128,8 @@ For every call that returns, in floating-point arithmetic (src/rules.stet has th
 - **Searches.** A hit holds what `compare` returns for its entry. Hits are in order of score, ties are in the library's order, and no entry comes twice. An entry that has pairs is left out only when there are `top` hits that rank above it.
 - **Components.** Each is a different entry, with a finite amount above 0. The score, coverage and share that it reports meet the thresholds, to within a millionth part, and there are no more than `max_components`.
 - **Subtraction.** It never leaves a negative strength. Each unexplained peak stands for a different peak of the query, in the same order and at the same position, with a strength that's above 0 and no more than that peak's. A paired peak has lost at least the component's amount times its partner's strength, or else all that it had. A peak that has any strength, and that no component pairs, is reported in full.
-- **Input.** `PeakList.new`, `PeakList.of` and `Matching.new` refuse exactly the numbers that the table of calls says, and `explain` fails with `bad_threshold` exactly when a minimum isn't from 0 to 1. A new list keeps all its peaks, and `add` puts its entry after the library's others. Every list is in order of position, and every relative `max_shift` is under 1.
+- **Fits.** What's said above of pairs, components and subtraction holds for `fit` as for `explain`. Every component has the one reported shift, its pairs are within tolerance there, and no other pairing there agrees better. Components are in order of their reported shares, and ties are in the library's order. Each missing strength is above 0. Choosing the components and their amounts is only tested.
+- **Input.** `PeakList.new`, `PeakList.of` and `Matching.new` refuse exactly the numbers that the table of calls says, and `explain` and `fit` fail with `bad_threshold` exactly when a minimum isn't from 0 to 1. A new list keeps all its peaks, and `add` puts its entry after the library's others. Every list is in order of position, and every relative `max_shift` is under 1.
 
 ## What's only tested
 
@@ -98,5 +140,8 @@ For every call that returns, in floating-point arithmetic (src/rules.stet has th
 - That `explain` takes the best good match at each step, stops only when there's none or it has `max_components`, and works out the right scores, amounts, coverages, shares and remainders. A model follows each step, with drawn thresholds. Drawn units test that it fails just when a component's amount doesn't fit.
 - That with the default thresholds, an unknown peak changes no component or amount. Drawn mixtures get one that's up to as strong as leaves each component its `min_share`. NOTES.md says what rounding can still change.
 - That scaling a query leaves its scores unchanged, in `compare`, `search` and `explain`. Whole strengths are scaled by 1e-300 to 1e300. Faint peaks and near ties, down to one part in 1e15, are scaled by 1e-250 to 1e250. NOTES.md says what rounding can still change in a mixture.
+- That no other amounts of a fit's components give a smaller misfit. The squared differences are checked to have no slope there, also among faint peaks and near ties. The solver is tested on entries that differ by as little as one part in 1e16.
+- That a fit has the right shift and candidates, drops the right ones, and works out the right scores, coverages, shares, lists and misfit. A model tries every subset of up to 6 candidates. Drawn mixtures of related spectra are recovered, with no component that's only rounding error.
+- That scaling a query, or adding an unknown peak, changes none of a fit's components, and that its amounts scale or stay the same. In those tests, each peak has one partner, so that no pairings tie.
 
 Indexes and integer overflow are checked at run time, wherever the compiler hasn't ruled them out. So is each weight's range.

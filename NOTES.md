@@ -1,7 +1,7 @@
 # Notes
 
 ## Open questions
-- Should `fit` fail when a `missing` peak doesn't fit in a float? Its strength or its shifted position can pass 1.8e308 though every amount fits. The ticket names no such failure, so for now that number is infinite.
+- Should a shift that I give to `fit` be free of `max_shift`? The ticket refuses only one that isn't finite, but it doesn't lift rule 2, which outranks it. So for now a shift beyond `max_shift` fails with `bad_shift`, as does one of the other kind, unless it's 0. With the default `max_shift`, only 0 can be given.
 
 ## Rules that must always hold
 1. In one comparison, no peak is paired twice, and pairs never cross.
@@ -13,6 +13,8 @@
 7. With the default thresholds, adding a peak that no entry can pair to my query changes neither the components nor their amounts, up to rounding, so long as each of them still has its `min_share`.
 8. Every component meets the thresholds that I give.
 9. No other amounts of a fit's components, with their pairs, give a smaller misfit, up to rounding.
+10. When I give a shift, neither the fit nor any component reports a different one.
+11. If a fit has components, asking again with the shift that it reported gives exactly the same answer.
 
 ## Other rules
 - Weighted agreement is the cosine: the sum of the products of paired strengths, once each list is scaled to length 1. How close a pair is, within the tolerance, only breaks ties.
@@ -40,6 +42,7 @@
 - An amount is only rounding error if the other candidates can make up for it to within about 1e-14 of the peaks that it's linked to, or 1e-13 where there are thousands. Candidates are linked by sharing a peak, directly or through others. So neither an unknown peak nor an unrelated component hides a trace.
 - The cutoffs apply to the query peaks that a component pairs, and the billionth is of the measured strength. A peak that only a dropped candidate pairs is unexplained in full. The misfit counts every difference, so an exact mixture's may be about 1e-16.
 - An unpaired peak is measured as 0 even where the query has a peak at exactly its position. That position can then be in both lists, or twice in `missing`, with the query's peak first.
-- The shift is reported even if the hit that gave it isn't a component. A shift of 0 is of the same kind as `max_shift`.
+- The shift is reported even if the hit that gave it isn't a component. Unless I gave it, a shift of 0 is of the same kind as `max_shift`.
+- A `missing` strength or position that doesn't fit in a float is infinite, and the call doesn't fail.
 - Scaling the query, or adding an unknown peak, can settle a tie between hits or pairings the other way, or round the shift so that a pair crosses the edge of the tolerance. Any of those can change the components.
 - Scores are good to about 1e-9. So with a `min_share` low enough to allow an unknown peak about a billion times the rest, rounding picks the first hit, and with it the shift.

@@ -43,6 +43,5 @@
 - The cutoffs apply to the query peaks that a component pairs, and the billionth is of the measured strength. A peak that only a dropped candidate pairs is unexplained in full. The misfit counts every difference, so an exact mixture's may be about 1e-16.
 - An unpaired peak is measured as 0 even where the query has a peak at exactly its position. That position can then be in both lists, or twice in `missing`, with the query's peak first.
 - The shift is reported even if the hit that gave it isn't a component. Unless I gave it, a shift of 0 is of the same kind as `max_shift`.
-- A `missing` strength or position that doesn't fit in a float is infinite, and the call doesn't fail.
 - Scaling the query, or adding an unknown peak, can settle a tie between hits or pairings the other way, or round the shift so that a pair crosses the edge of the tolerance. Any of those can change the components.
 - Scores are good to about 1e-9. So with a `min_share` low enough to allow an unknown peak about a billion times the rest, rounding picks the first hit, and with it the shift.

@@ -106,7 +106,7 @@ A fit has four steps:
 | `missing` | Where more was predicted than measured, with the difference, in order of position. That's the query peak's position, or an unpaired peak's shifted one. |
 | `misfit` | The square root of: the sum of squared differences, over the sum of the query's squared strengths. It's from 0 to 1, and unknown peaks count in it. |
 
-Both lists leave out a paired peak's difference if it's at most a billionth of that peak, or 1e-13 of the query's strongest.
+Both lists leave out a paired peak's difference if it's at most a billionth of that peak, or 1e-13 of the query's strongest. A `missing` strength or position that doesn't fit in a float is infinite, and the call doesn't fail.
 
 What's said above of thresholds and unknown peaks holds for a fit too. It has limits of its own:
 - Noise lets in small false components, which calls for a higher `min_share`.

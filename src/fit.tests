@@ -208,6 +208,14 @@ test "a missing strength that no float holds is infinite" {
   expect fit.misfit.is_near(F64(0.5).sqrt(), 1e-15)
 }
 
+test "a missing position that no float holds is infinite" {
+  sign = each(1.0, -1.0)
+  library = lettered([[(100.0, 2.0), (sign * 1.7e308, 1.0)]])
+  matching = Matching.new(:absolute(0.2), max_shift: :relative(0.5))
+  fit = library.fit(PeakList.of([(125.0, 5.0)]), matching)
+  expect in_units(fit.missing, 1.0) == [(sign * F64.infinity(), 2.0)]
+}
+
 // Twelve entries each have most of the same thirty peaks.
 test "a noiseless mixture of three related spectra is recovered, beside any hum" (seed: u32) {
   var rng = random.new(seed), library = Library.new(), totals = List.filled(30, 0.0)

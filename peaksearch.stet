@@ -34,7 +34,7 @@ pub type Mixture = library.Mixture
 pub type Component = library.Component
 pub type CantExplain = library.CantExplain
 
-// What `Library.fit` returns. It takes and fails with what `explain` does.
+// What `Library.fit` returns. It also takes Thresholds, and fails with CantExplain.
 pub type Fit = library.Fit
 
 // What `compare` found.

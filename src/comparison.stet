@@ -3,7 +3,7 @@
 import ./distance { Distance, is_length, is_shift_limit }
 import ./pairing { Pair, best_pairing }
 import ./peak_list { PeakList }
-import ./rules { agreement_of, is_allowed_shift, is_fair_pairing, is_unbeaten }
+import ./rules { agreement_of, is_allowed_shift, is_fair_pairing, is_unbeaten, is_within_limit }
 import ./shifting { best_shifted_pairing }
 
 // The rules for pairing peaks.
@@ -38,6 +38,14 @@ pub fn Matching.new(tolerance: Distance, max_shift: Distance = :absolute(0.0)) -
   Matching { tolerance, max_shift }
 }
 
+// A limit of one kind can't bound a shift of the other, unless that's 0 and so moves nothing.
+internal fn Matching.allows(self, shift: Distance) -> Bool {
+  claim result == is_within_limit(shift, @max_shift)
+
+  is_same_kind = (shift is :absolute(_)) == (@max_shift is :absolute(_))
+  shift.value() == 0.0 or (is_same_kind and shift.value().abs() <= @max_shift.value())
+}
+
 pub data Comparison {
   // From 0, if no peaks pair, to 1, if they all do and their strengths are in proportion.
   score: F64,
@@ -49,6 +57,7 @@ pub data Comparison {
 
 pub fn compare(query: PeakList, entry: PeakList, matching: Matching) -> Comparison {
   claim is_fair_pairing(result.pairs, result.shift, query, entry, matching)
+  claim is_allowed_shift(result.shift, matching.max_shift)
   claim if result.pairs.is_empty() { result.score == 0.0 } else { 0.0 < result.score <= 1.0 }
   claim result.score == cosine(agreement_of(result.pairs, query, entry), query, entry)
   claim is_unbeaten(
@@ -74,7 +83,7 @@ pub fn compare_at(
   matching: Matching,
   shift: Distance,
 ) -> Comparison {
-  proved require is_allowed_shift(shift, matching.max_shift)
+  proved require is_within_limit(shift, matching.max_shift)
   claim is_fair_pairing(result.pairs, shift, query, entry, matching)
   claim result.pairs.is_empty() or 0.0 < result.score <= 1.0
   claim is_unbeaten(

@@ -3,7 +3,7 @@
 part of library
 
 pub data Fit {
-  // Every component has this one. It's of the same kind as `max_shift`.
+  // Every component has this one. It's the caller's, or else of the same kind as `max_shift`.
   shift: Distance,
   // The greatest share comes first, and ties are in the library's order.
   components: List<Component>,
@@ -16,17 +16,29 @@ pub data Fit {
 }
 
 // The amounts have the least sum of squared differences between predicted and measured strengths.
-// The shift is that of a search's first hit that meets `min_score` and `min_coverage`.
+// A `shift` is used just as it's given, and has to be within `max_shift`. Without one, the shift is
+// that of a search's first hit that meets `min_score` and `min_coverage`.
 pub fn Library.fit(
   self,
   query: PeakList,
   matching: Matching,
   thresholds: Thresholds = Thresholds {},
+  shift: Distance? = none,
 ) -> Fit fails CantExplain {
   spec minimums = [thresholds.min_score, thresholds.min_coverage, thresholds.min_share]
 
   claim (fails :bad_threshold) == minimums.any(minimum => not (0.0 <= minimum <= 1.0))
-  claim if succeeds { is_allowed_shift(result.shift, matching.max_shift) }
+  claim (fails :bad_shift)
+    == (minimums.all(minimum => 0.0 <= minimum <= 1.0)
+      and shift is some(given)
+      and not is_within_limit(given, matching.max_shift))
+  claim if succeeds and shift is none { is_allowed_shift(result.shift, matching.max_shift) }
+  claim if succeeds and shift is some(given) {
+    given.value().is_finite()
+      and identical(result.shift, given)
+      and every found in result.components { identical(found.shift, given) }
+  }
+
   claim if succeeds {
     every found in result.components {
       is_fair_component(found, @entries, query, matching)
@@ -55,13 +67,14 @@ pub fn Library.fit(
   }
 
   if not thresholds.are_fractions() { fail :bad_threshold }
-  var shift = matching.max_shift.with_value(0.0), candidates = List<Component>()
-  if @leading_shift(query, matching, thresholds) is some(leading) {
-    shift = leading
-    candidates = @candidates(query, matching, thresholds, shift)
+  if shift is some(given) and not matching.allows(given) { fail :bad_shift }
+  var common = matching.max_shift.with_value(0.0), candidates = List<Component>()
+  if (shift else @leading_shift(query, matching, thresholds)) is some(chosen) {
+    common = chosen
+    candidates = @candidates(query, matching, thresholds, common)
   }
 
-  var overlay = Overlay.new(query, @layers(candidates), shift)
+  var overlay = Overlay.new(query, @layers(candidates), common)
   components = survivors(edit overlay, candidates, thresholds)
   for found in components {
     if not fits_in_float(found.amount) { fail :amount_out_of_range(found.index) }
@@ -69,7 +82,13 @@ pub fn Library.fit(
 
   left = subtract_together(query, components, @entries)
   unexplained = left.peaks.filter(peak => peak.strength > 0.0)
-  Fit { shift, components, unexplained, missing: overlay.missing(), misfit: overlay.misfit() }
+  Fit {
+    shift: common,
+    components,
+    unexplained,
+    missing: overlay.missing(),
+    misfit: overlay.misfit(),
+  }
 }
 
 fn Thresholds.admit(self, score: F64, coverage: F64) -> Bool {
@@ -100,7 +119,7 @@ fn Library.candidates(
   thresholds: Thresholds,
   shift: Distance,
 ) -> List<Component> {
-  proved require is_allowed_shift(shift, matching.max_shift)
+  proved require is_within_limit(shift, matching.max_shift)
   claim are_different_entries(result)
   claim every found in result {
     is_fair_component(found, @entries, query, matching)

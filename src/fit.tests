@@ -235,3 +235,97 @@ test "a noiseless mixture of three related spectra is recovered, beside any hum"
     expect fit.missing.is_empty() and fit.unexplained.size == Int(hum > 0.0)
   }
 }
+
+// Two faults at a shift of 2%, and a neighboring machine's line that looks like unbalance at -3%.
+const beside_neighbor: List<(F64, F64)> = [
+  (24.25, 5.0),
+  (25.5, 1.2),
+  (51.0, 2.0),
+  (76.5, 0.8),
+  (91.392, 1.0),
+  (182.784, 0.7),
+  (274.176, 0.4),
+]
+
+fn pump_fit(shift: Distance?, thresholds: Thresholds = Thresholds {}) -> Fit {
+  library = lettered([unbalance, misalignment, [(89.6, 1.0), (179.2, 0.7), (268.8, 0.4)]])
+  matching = Matching.new(:relative(0.003), max_shift: :relative(0.05))
+  library.fit(PeakList.of(beside_neighbor), matching, thresholds, shift)
+}
+
+test "a given shift is used in place of the first hit's, and isn't refined" {
+  shift = Distance.relative(each(0.02, 0.021))
+  fit = pump_fit(shift)
+  expect fit.summary() == "2 x B + 1 x C; unexplained [(24.25, 5)]; missing []; misfit 0.874"
+  expect fit.shares() == [0.3604, 0.1892]
+  expect fit.shift == shift and fit.components.all(found => found.shift == shift)
+}
+
+test "with no shift given, a neighbor's line leads, and giving that shift changes nothing" {
+  fit = pump_fit(none)
+  expect fit.shift is :relative(fraction) and fraction.is_near(-0.03, 1e-12)
+  expect fit.summary() == "5 x A; unexplained {beside_neighbor[1..]}; missing []; misfit 0.486"
+  expect fit.shares() == [0.4505]
+  expect pump_fit(fit.shift) == fit
+}
+
+test "a given shift is reported even if there are no components" {
+  (shift, unexplained) = (Distance.relative(0.04), PeakList.of(beside_neighbor).peaks)
+  expect pump_fit(shift) == Fit { shift, components: [], unexplained, missing: [], misfit: 1.0 }
+}
+
+test "the least share is dropped at a given shift" {
+  thresholds = each(Thresholds { max_components: 1 }, Thresholds { min_share: 0.2 })
+  fit = pump_fit(:relative(0.02), thresholds)
+  expect fit.summary().starts_with("2 x B;")
+  expect fit.unexplained == PeakList.of(beside_neighbor[..1] + beside_neighbor[4..]).peaks
+}
+
+test "a shift that isn't finite is refused, but a bad threshold comes first" {
+  bad = each(F64.nan(), F64.infinity(), -F64.infinity())
+  shift = each(Distance.relative(bad), Distance.absolute(bad))
+  expect pump_fit(shift) fails :bad_shift
+  expect pump_fit(shift, Thresholds { min_share: 2.0 }) fails :bad_threshold
+  matching = Matching.new(:relative(0.003), max_shift: shift.with_value(0.05))
+  expect Library.new().fit(PeakList.of(beside_neighbor), matching, shift: shift) fails :bad_shift
+}
+
+test "a given shift has to be within max_shift, and of its kind" {
+  sign = each(1.0, -1.0)
+  expect pump_fit(:relative(sign * 0.05)).shift == :relative(sign * 0.05)
+  expect pump_fit(:relative(sign * each(F64(0.05).nextafter(1.0), 1.0, 2.0))) fails :bad_shift
+  expect pump_fit(:absolute(sign * 0.01)) fails :bad_shift
+}
+
+test "a refused shift's message says what's wanted" {
+  expect "{CantExplain.bad_shift}"
+    == "the shift must be a finite number, within max_shift, and of the same kind unless it's 0"
+}
+
+test "a given shift may be negative, and moves the unpaired peaks that are missing" {
+  library = lettered([[(10.0, 2.0), (20.0, 2.0), (30.0, 1.0)]])
+  matching = Matching.new(:absolute(0.2), max_shift: :absolute(2.0))
+  fit = library.fit(PeakList.of([(9.5, 6.0), (19.5, 3.0)]), matching, shift: :absolute(-0.4))
+  expect fit.summary()
+    == "2 x A; unexplained [(9.5, 2)]; missing [(19.5, 1), (29.6, 2)]; misfit 0.4472"
+  expect fit.components[0].coverage == 0.8 and fit.shares() == [0.7778]
+}
+
+test "a given shift of 0 finds an entry that no hit of a search would" {
+  library = lettered([[(10.0, 1.0), (20.0, 1.0)]])
+  query = PeakList.of([(10.0, 1.0), (11.0, 10.0), (20.0, 1.0)])
+  matching = Matching.new(:absolute(0.2), max_shift: :absolute(2.0))
+  expect library.fit(query, matching).components.is_empty()
+  fit = library.fit(query, matching, shift: :absolute(0.0))
+  expect fit.summary() == "1 x A; unexplained [(11, 10)]; missing []; misfit 0.9901"
+  expect fit.components[0].coverage == 1.0 and fit.shares() == [0.1667]
+}
+
+test "a shift of 0 of either kind is within any max_shift, and is reported as it was given" {
+  limit = each(Distance.absolute(0.0), Distance.absolute(2.0), Distance.relative(0.05))
+  shift = each(Distance.absolute(0.0), Distance.relative(0.0), Distance.relative(-0.0))
+  library = lettered([unbalance, misalignment])
+  fit = library.fit(PeakList.of(both_faults), Matching.new(:absolute(0.2), limit), shift: shift)
+  expect fit.summary() == "5 x A + 1 x B; unexplained []; missing []; misfit 0"
+  expect fit.shift == shift and fit.components.all(found => found.shift == shift)
+}

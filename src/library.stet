@@ -9,8 +9,8 @@ import ./pairing { Pair }
 import ./peak_list { Peak, PeakList }
 import ./rules {
   are_by_share, are_different_entries, are_ranked, are_subtracted, is_allowed_shift, is_best_at,
-  is_fair_component, is_fair_pairing, is_good_match, is_paired, is_remainder_of, keeps_unpaired,
-  outranks,
+  is_fair_component, is_fair_pairing, is_good_match, is_paired, is_remainder_of, is_within_limit,
+  keeps_unpaired, outranks,
 }
 import ./subtraction { explained_parts, fitted_amount, share_removed, subtract, subtract_together }
 
@@ -46,6 +46,7 @@ pub fn Library.search(self, query: PeakList, matching: Matching, top: Size? = no
       and 0.0 < hit.score <= 1.0
       and hit.pairs.size > 0
       and is_fair_pairing(hit.pairs, hit.shift, query, entry.list, matching)
+      and is_allowed_shift(hit.shift, matching.max_shift)
   }
 
   claim every hit in result {

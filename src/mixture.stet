@@ -36,8 +36,8 @@ pub data Mixture {
 }
 
 // `amount_out_of_range` holds the index of an entry whose strengths are about 10^308 or more times
-// the query's, or the other way around.
-pub type CantExplain = bad_threshold | amount_out_of_range(Size)
+// the query's, or the other way around. Only `fit` fails with `bad_shift`.
+pub type CantExplain = bad_threshold | amount_out_of_range(Size) | bad_shift
 
 pub CantExplain is Shown {
   fn text(self) -> Text {
@@ -45,6 +45,8 @@ pub CantExplain is Shown {
       :bad_threshold => "min_score, min_coverage and min_share must each be from 0 to 1"
       :amount_out_of_range(index) =>
         "the amount of the entry at index {index} doesn't fit in a float"
+      :bad_shift =>
+        "the shift must be a finite number, within max_shift, and of the same kind unless it's 0"
     }
   }
 }
@@ -59,9 +61,12 @@ pub fn Library.explain(
   spec minimums = [thresholds.min_score, thresholds.min_coverage, thresholds.min_share]
 
   claim (fails :bad_threshold) == minimums.any(minimum => not (0.0 <= minimum <= 1.0))
+  claim never fails :bad_shift
   claim if succeeds {
     every found in result.components {
-      is_fair_component(found, @entries, query, matching) and is_good_match(found, thresholds)
+      is_fair_component(found, @entries, query, matching)
+        and is_allowed_shift(found.shift, matching.max_shift)
+        and is_good_match(found, thresholds)
     }
   }
 
@@ -138,6 +143,7 @@ fn Library.first_good_step(
 ) -> Step? fails CantExplain {
   proved require is_remainder_of(before.peaks, query.peaks)
   claim never fails :bad_threshold
+  claim never fails :bad_shift
   claim if succeeds and result is some(step) { is_remainder_of(step.left.peaks, before.peaks) }
   claim if succeeds and result is some(step) {
     every at, peak in before.peaks {

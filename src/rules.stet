@@ -50,6 +50,11 @@ pub spec fn is_allowed_shift(shift: Distance, limit: Distance) -> Bool {
   }
 }
 
+// A shift of 0 moves nothing, so it's within a limit of either kind.
+pub spec fn is_within_limit(shift: Distance, limit: Distance) -> Bool {
+  is_allowed_shift(shift, limit) or shift == :absolute(0.0) or shift == :relative(0.0)
+}
+
 pub spec fn is_fair_pairing(
   pairs: [Pair],
   shift: Distance,
@@ -57,7 +62,7 @@ pub spec fn is_fair_pairing(
   entry: PeakList,
   matching: Matching,
 ) -> Bool {
-  are_in_order(pairs) and is_allowed_shift(shift, matching.max_shift) and every pair in pairs {
+  are_in_order(pairs) and is_within_limit(shift, matching.max_shift) and every pair in pairs {
     is_within_tolerance(pair, query, entry, matching.tolerance, shift)
       and has_strength(pair, query, entry)
   }

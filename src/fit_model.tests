@@ -155,12 +155,23 @@ fn Blend.expect_as_modeled(self, matching: Matching, thresholds: Thresholds) {
   @expect_consistent(fit)
   hits = @library.search(@query, matching).map(hit => @component(hit.index, hit.shift, hit.pairs))
   if hits.first_where(found => is_good(found, thresholds)) is some(first) {
-    expect fit.shift == first.shift
-    allowed = @outcomes(@candidates(matching, thresholds, first.shift), thresholds)
-    expect allowed.any(components => are_alike(fit.components, components))
+    @expect_modeled_at(first.shift, fit, matching, thresholds)
   } else {
     expect fit.shift.value() == 0.0 and fit.components.is_empty()
   }
+}
+
+fn Blend.expect_modeled_at(
+  self,
+  shift: Distance,
+  fit: Fit,
+  matching: Matching,
+  thresholds: Thresholds,
+) {
+  expect fit.shift == shift
+  allowed = @outcomes(@candidates(matching, thresholds, shift), thresholds)
+  expect allowed.any(components => are_alike(fit.components, components))
+  expect @library.fit(@query, matching, thresholds, fit.shift) == fit
 }
 
 // Works the rest of an answer out from its components, and checks that their amounts are the best.
@@ -228,6 +239,32 @@ test "a fit of a true mixture agrees with the model" (
   for thresholds in [Thresholds {}, drawn_thresholds(seeds.1)] {
     mixed.expect_as_modeled(Matching.new(:absolute(0.2)), thresholds)
     mixed.expect_as_modeled(Matching.new(width.distance(), limit.shift_limit()), thresholds)
+  }
+}
+
+// Of `max_shift`.
+type Quarters = Int where -4 <= it <= 4
+
+test "a fit at any given shift within the limit agrees with the model" (
+  entries: Sketches,
+  sketch: Sketch,
+  seeds: (u32, u32),
+  width: Width,
+  limit: Width,
+  quarters: Quarters,
+) {
+  matching = Matching.new(width.distance(), limit.shift_limit())
+  shift = matching.max_shift.with_value(matching.max_shift.value() * F64(quarters) / 4.0)
+  Blend { library, query } = blend(seeds.0, whole_strength)
+  for mixed in [
+    Blend { library, query: shifted(query, shift) },
+    Blend { library: library_of(entries + entries.first_items(2)), query: drawn(sketch) },
+  ] {
+    for thresholds in [anything, drawn_thresholds(seeds.1)] {
+      fit = mixed.library.fit(mixed.query, matching, thresholds, shift)
+      mixed.expect_consistent(fit)
+      mixed.expect_modeled_at(shift, fit, matching, thresholds)
+    }
   }
 }
 

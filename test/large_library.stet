@@ -110,6 +110,12 @@ fn check_fit(edit rng: Rng, others: Library, pool: Size, stride: Size) {
 
   if not (fit.unexplained + fit.missing).is_empty() { panic("the misfit is {fit.misfit}") }
 
+  again = timed("{name}, given the shift", () => {
+    library.fit(query, matching, Thresholds { min_share: 0.0 }, fit.shift)
+  })
+
+  if again != fit { panic("giving the reported shift changed the fit") }
+
   few = Thresholds { min_share: 0.0, max_components: 3 }
   kept = timed("{name}, keeping 3", () => library.fit(query, matching, few)).components
   if kept.size != 3 { panic("{kept.size} components were kept") }

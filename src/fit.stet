@@ -66,15 +66,40 @@ pub fn Library.fit(
     }
   }
 
-  if not thresholds.are_fractions() { fail :bad_threshold }
-  if shift is some(given) and not matching.allows(given) { fail :bad_shift }
-  var common = matching.max_shift.with_value(0.0), candidates = List<Component>()
-  if (shift else @leading_shift(query, matching, thresholds)) is some(chosen) {
-    common = chosen
-    candidates = @candidates(query, matching, thresholds, common)
+  // A fit at one shift is the same whether that was found or given.
+  claim if succeeds and not result.components.is_empty() {
+    identical(result, @fit_at(query, matching, thresholds, result.shift))
   }
 
-  var overlay = Overlay.new(query, @layers(candidates), common)
+  claim if thresholds.are_fractions() and shift is some(given) and matching.allows(given) {
+    if @fit_at(query, matching, thresholds, given) returns there {
+      succeeds and identical(result, there)
+    }
+  }
+
+  if not thresholds.are_fractions() { fail :bad_threshold }
+  if shift is some(given) and not matching.allows(given) { fail :bad_shift }
+  @fit_at(query, matching, thresholds, shift else @leading_shift(query, matching, thresholds))
+}
+
+// If no shift was given or found, there are no candidates.
+fn Library.fit_at(
+  self,
+  query: PeakList,
+  matching: Matching,
+  thresholds: Thresholds,
+  chosen: Distance?,
+) -> Fit fails CantExplain {
+  proved require if chosen is some(known) { is_within_limit(known, matching.max_shift) }
+
+  shift = chosen else matching.max_shift.with_value(0.0)
+  candidates: List<Component> = if chosen is none {
+    []
+  } else {
+    @candidates(query, matching, thresholds, shift)
+  }
+
+  var overlay = Overlay.new(query, @layers(candidates), shift)
   components = survivors(edit overlay, candidates, thresholds)
   for found in components {
     if not fits_in_float(found.amount) { fail :amount_out_of_range(found.index) }
@@ -82,13 +107,7 @@ pub fn Library.fit(
 
   left = subtract_together(query, components, @entries)
   unexplained = left.peaks.filter(peak => peak.strength > 0.0)
-  Fit {
-    shift: common,
-    components,
-    unexplained,
-    missing: overlay.missing(),
-    misfit: overlay.misfit(),
-  }
+  Fit { shift, components, unexplained, missing: overlay.missing(), misfit: overlay.misfit() }
 }
 
 fn Thresholds.admit(self, score: F64, coverage: F64) -> Bool {

@@ -49,7 +49,7 @@ demo/main.stet diagnoses a pump, with a relative tolerance and shift. Build it w
 | `Library.new()`, `library.add(label, list)` | Builds a library, whose `.entries` you can read. Labels may repeat. |
 | `library.search(query, matching, top)` | Returns a hit for each entry that has a pair, best first, or just the `top` few. A hit has a `label`, an `index`, and what `compare` returns. |
 | `library.explain(query, matching, thresholds)` | Returns `components` and the `unexplained` peaks. Fails with `CantExplain` if a threshold isn't from 0 to 1, or an amount doesn't fit in a float. |
-| `library.fit(query, matching, thresholds)` | Fits all the amounts together. Returns one `shift`, the `components`, the `unexplained` and `missing` peaks, and a `misfit`. It has the same defaults and failures as `explain`. |
+| `library.fit(query, matching, thresholds, shift)` | Fits all the amounts together, at your `shift` if you give one. Returns one `shift`, the `components`, the `unexplained` and `missing` peaks, and a `misfit`. It has the same defaults and failures as `explain`. It also fails with `CantExplain.bad_shift` if your shift isn't finite, is beyond `max_shift`, or is of the other kind and isn't 0. A bad threshold is reported first. |
 
 **The score** is the cosine of the two lists, from 0 to 1. It's good to about eight places for lists of 100 peaks, and seven for 10,000. Unpaired peaks on either side lower it, and strong peaks count most. To give weak peaks more say in a search, pass the square roots of the strengths.
 
@@ -94,7 +94,7 @@ for found in fit.components { Console.print("{found.amount.to_fixed(2)} x {found
 ```
 
 A fit has four steps:
-1. **The shift** is that of a search's first hit that meets `min_score` and `min_coverage`. If there's none, it's 0, and there are no components.
+1. **The shift** is the one that you give, or else that of a search's first hit that meets `min_score` and `min_coverage`. If there's none, it's 0, and there are no components.
 2. **The candidates** are the entries that have a pair, and meet those two thresholds, at exactly that shift. Several may pair the same peak. Of identical entries, only the first counts.
 3. **The amounts,** each 0 or more, have the least sum of squared differences between predicted and measured strengths. A candidate's unpaired peak is measured as 0, and those at exactly the same position add up.
 4. **The least share is dropped,** and the rest are refitted, until those above 0 meet `min_share` and `max_components`. In a tie, the last added goes. Where more is predicted than measured, the shares divide the measured strength in proportion.
@@ -110,8 +110,27 @@ Both lists leave out a paired peak's difference if it's at most a billionth of t
 
 What's said above of thresholds and unknown peaks holds for a fit too. It has limits of its own:
 - Noise lets in small false components, which calls for a higher `min_share`.
-- A wrong first hit gives a wrong shift, at which the true components may not pair at all. A high `misfit` is a sign of that. Keep `max_shift` as narrow as you can.
+- A wrong first hit gives a wrong shift, at which the true components may not pair at all. A high `misfit` is a sign of that. [Give the shift](#giving-a-shift) if you know it, or else keep `max_shift` as narrow as you can.
 - If one mixture of entries predicts just what another does, no measurement can tell them apart. You get one of them, the same on every run.
+
+## Giving a shift
+
+If you know your shift, from a tachometer or a calibration line, pass it to `fit`. It takes the entries' positions to the query's, and may be negative. With the `faults` above:
+
+```stet
+// The line at 24.25 is a neighboring machine's. With no shift given, it's taken for unbalance.
+beside = PeakList.of([(24.25, 5.0), (25.5, 1.2), (51.0, 2.0), (76.5, 0.8)])
+matching = Matching.new(:relative(0.003), max_shift: :relative(0.05))
+known = faults.fit(beside, matching, shift: :relative(0.02))
+for found in known.components { Console.print("{found.amount.to_fixed(2)} x {found.label}") }
+```
+```text
+2.00 x misalignment
+```
+
+The fit doesn't search for a shift or refine yours, and reports yours even if there are no components. A shift of 0 says that you know there's none, which is different from leaving it out.
+
+**Set a `max_shift` that covers your shift,** and is of the same kind, absolute or relative. Otherwise the call fails with `bad_shift`. Only a shift of 0, of either kind, needs no `max_shift`. A wider one changes neither the answer nor the time of a fit at a given shift.
 
 ## Speed
 
@@ -129,6 +148,7 @@ For every call that returns, in floating-point arithmetic (src/rules.stet has th
 - **Components.** Each is a different entry, with a finite amount above 0. The score, coverage and share that it reports meet the thresholds, to within a millionth part, and there are no more than `max_components`.
 - **Subtraction.** It never leaves a negative strength. Each unexplained peak stands for a different peak of the query, in the same order and at the same position, with a strength that's above 0 and no more than that peak's. A paired peak has lost at least the component's amount times its partner's strength, or else all that it had. A peak that has any strength, and that no component pairs, is reported in full.
 - **Fits.** What's said above of pairs, components and subtraction holds for `fit` as for `explain`. Every component has the one reported shift, its pairs are within tolerance there, and no other pairing there agrees better. Components are in order of their reported shares, and ties are in the library's order. Each missing strength is above 0. Choosing the components and their amounts is only tested.
+- **A given shift.** The fit and every component report exactly the shift that you give. If a fit has components, asking again with the shift that it reported succeeds, with exactly the same answer. With valid thresholds, `fit` fails with `bad_shift` for exactly the shifts that the table of calls says, and `explain` never does.
 - **Input.** `PeakList.new`, `PeakList.of` and `Matching.new` refuse exactly the numbers that the table of calls says, and `explain` and `fit` fail with `bad_threshold` exactly when a minimum isn't from 0 to 1. A new list keeps all its peaks, and `add` puts its entry after the library's others. Every list is in order of position, and every relative `max_shift` is under 1.
 
 ## What's only tested
@@ -141,7 +161,7 @@ For every call that returns, in floating-point arithmetic (src/rules.stet has th
 - That with the default thresholds, an unknown peak changes no component or amount. Drawn mixtures get one that's up to as strong as leaves each component its `min_share`. NOTES.md says what rounding can still change.
 - That scaling a query leaves its scores unchanged, in `compare`, `search` and `explain`. Whole strengths are scaled by 1e-300 to 1e300. Faint peaks and near ties, down to one part in 1e15, are scaled by 1e-250 to 1e250. NOTES.md says what rounding can still change in a mixture.
 - That no other amounts of a fit's components give a smaller misfit. The squared differences are checked to have no slope there, also among faint peaks and near ties. The solver is tested on entries that differ by as little as one part in 1e16.
-- That a fit has the right shift and candidates, drops the right ones, and works out the right scores, coverages, shares, lists and misfit. A model tries every subset of up to 6 candidates. Drawn mixtures of related spectra are recovered, with no component that's only rounding error.
+- That a fit finds the right shift, has the right candidates there or at a given shift, drops the right ones, and works out the right scores, coverages, shares, lists and misfit. A model tries every subset of up to 6 candidates. Drawn mixtures of related spectra are recovered, with no component that's only rounding error.
 - That scaling a query, or adding an unknown peak, changes none of a fit's components, and that its amounts scale or stay the same. In those tests, each peak has one partner, so that no pairings tie.
 
 Indexes and integer overflow are checked at run time, wherever the compiler hasn't ruled them out. So is each weight's range.

@@ -140,16 +140,21 @@ A fit against 10,000 entries of 40 peaks, 200 of them candidates, took up to 0.5
 
 ## What's proved
 
-For every call that returns, in floating-point arithmetic (src/rules.stet has the terms):
+These hold for every call that returns, in floating-point arithmetic. src/rules.stet has their exact terms.
 - **Pairs.** In a comparison, a hit or a mixture's component, no peak is paired twice, none of strength 0 is paired, and the pairs follow the order of both lists. Each pair is within tolerance at the reported shift, and that shift is within `max_shift`.
-- **The best pairing.** With no `max_shift`, no other pairing agrees better than a comparison's or a hit's. With one, theirs is at least as good as any pairing with no shift. Agreement here is the sum of the products of the paired peaks' weights, which stand for their strengths as whole numbers.
-- **Scores.** A score is from 0 to 1, and is 0 exactly when there are no pairs. A comparison's is worked out from the agreement of just the pairs that it reports.
+- **The best pairing.** With no `max_shift`, no other pairing agrees better than a comparison's or a hit's. With one, theirs is at least as good as any pairing with no shift, but that no other shift does better is only tested. Agreement here is the sum of the products of the paired peaks' weights, which are their strengths scaled to whole numbers. That scaling is only tested.
+- **Scores.** A score is from 0 to 1, and is 0 exactly when there are no pairs. A comparison's is worked out from the agreement of just the pairs that it reports. That it's the cosine is only tested.
 - **Searches.** A hit holds what `compare` returns for its entry. Hits are in order of score, ties are in the library's order, and no entry comes twice. An entry that has pairs is left out only when there are `top` hits that rank above it.
 - **Components.** Each is a different entry, with a finite amount above 0. The score, coverage and share that it reports meet the thresholds, to within a millionth part, and there are no more than `max_components`.
-- **Subtraction.** It never leaves a negative strength. Each unexplained peak stands for a different peak of the query, in the same order and at the same position, with a strength that's above 0 and no more than that peak's. A paired peak has lost at least the component's amount times its partner's strength, or else all that it had. A peak that has any strength, and that no component pairs, is reported in full.
-- **Fits.** What's said above of pairs, components and subtraction holds for `fit` as for `explain`. Every component has the one reported shift, its pairs are within tolerance there, and no other pairing there agrees better. Components are in order of their reported shares, and ties are in the library's order. Each missing strength is above 0. Choosing the components and their amounts is only tested.
+- **Subtraction.** It never leaves a negative strength. The unexplained peaks are the query's own, with none added, moved, reordered or strengthened, and none of strength 0. A peak that no component pairs keeps all its strength. A paired peak loses at least what any one component predicts for it, or else all that it had.
+- **Fits.** What's said above of pairs, components and subtraction holds for `fit` as for `explain`. Every component has the one reported shift, its pairs are within tolerance there, and no other pairing there agrees better. Components are in order of their reported shares, and ties are in the library's order. Each missing strength is above 0.
 - **A given shift.** The fit and every component report exactly the shift that you give. If a fit has components, asking again with the shift that it reported succeeds, with exactly the same answer. With valid thresholds, `fit` fails with `bad_shift` for exactly the shifts that the table of calls says, and `explain` never does.
 - **Input.** `PeakList.new`, `PeakList.of` and `Matching.new` refuse exactly the numbers that the table of calls says, and `explain` and `fit` fail with `bad_threshold` exactly when a minimum isn't from 0 to 1. A new list keeps all its peaks, and `add` puts its entry after the library's others. Every list is in order of position, and every relative `max_shift` is under 1.
+
+**A mixture isn't proved to be the right one,** from either `explain` or `fit`. It's only tested that:
+- the right components are found, or any at all, and that their numbers, `missing` and `misfit` are right
+- a paired peak loses no more than it should, and a shared one loses the sum of its components' parts
+- a call fails with `amount_out_of_range` only when an amount doesn't fit in a float
 
 ## What's only tested
 

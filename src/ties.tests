@@ -1,0 +1,75 @@
+// Searches and mixtures in which several entries agree equally well with the query.
+import ./comparison { Matching }
+import ./library { Component, Library }
+import ./peak_list { Peak, PeakList }
+
+fn library_with(entries: [List<(F64, F64)>]) -> Library {
+  var library = Library.new()
+  for entry in entries { library.add("entry", PeakList.of(entry)) }
+  library
+}
+
+// Each component's index, and its amount to four places.
+fn amounts(components: [Component]) -> List<(Size, F64)> {
+  components.map(found => (found.index, found.amount.round_to(4)))
+}
+
+const doublet: List<(F64, F64)> = [(10.0, 1.0), (20.0, 2.0)]
+
+test "an exact copy wins over a neighbor that was added first" {
+  factor = each(1.0, 2.0)
+  library = library_with([[(10.15, factor), (20.15, 2.0 * factor)], doublet])
+  (query, matching) =
+    (PeakList.of(doublet), Matching.new(:absolute(0.2), :absolute(each(0.0, 1.0))))
+  expect library.search(query, matching).map(hit => (hit.index, hit.score)) == [(1, 1.0), (0, 1.0)]
+  expect library.search(query, matching, top: 1).map(hit => hit.index) == [1]
+  expect amounts(library.explain(query, matching).components) == [(1, 1.0)]
+  expect amounts(library.fit(query, matching).components) == [(1, 1.0)]
+}
+
+test "a fit judges closeness at the shift that it's given" {
+  library = library_with([[(10.15, 1.0), (20.15, 2.0)], doublet])
+  matching = Matching.new(:absolute(0.2), max_shift: :absolute(1.0))
+  (offset, index) = each((-0.15, Size(0)), (0.0, Size(1)))
+  fit = library.fit(PeakList.of(doublet), matching, shift: :absolute(offset))
+  expect amounts(fit.components) == [(index, 1.0)]
+}
+
+test "a mixture takes the lesser shift of two hits that tie" {
+  bearing: List<(F64, F64)> = [(89.6, 1.0), (179.2, 0.7), (268.8, 0.4)]
+  library = library_with([[(25.0, 1.0)], [(26.0, 1.0)], bearing])
+  query = PeakList.of([(26.0, 5.0)] + bearing)
+  matching = Matching.new(:relative(0.003), max_shift: :relative(0.05))
+  (mixture, fit) = (library.explain(query, matching), library.fit(query, matching))
+  expect mixture.unexplained.is_empty() and fit.unexplained.is_empty()
+  for components in [mixture.components, fit.components] {
+    expect amounts(components) == [(1, 5.0), (2, 1.0)]
+    expect components.map(found => found.share.round_to(4)) == [0.7042, 0.2958]
+    expect components.all(found => found.shift == :relative(0.0))
+  }
+}
+
+test "two neighbors' amounts aren't swapped" {
+  library = library_with([[(10.15, 1.0)], [(10.0, 1.0)]])
+  (query, matching) = (PeakList.of([(10.0, 5.0), (10.15, 3.0)]), Matching.new(:absolute(0.2)))
+  (mixture, fit) = (library.explain(query, matching), library.fit(query, matching))
+  expect amounts(mixture.components) == [(1, 5.0), (0, 3.0)] and mixture.unexplained.is_empty()
+  expect amounts(fit.components) == [(1, 5.0)]
+  expect fit.unexplained == [Peak { position: 10.15, strength: 3.0 }]
+}
+
+test "the lesser shift ranks first, even if the other hit is closer at its own" {
+  library = library_with([[(10.0, 1.0), (20.0, 1.0)], [(10.375, 1.0), (20.625, 1.0)]])
+  matching = Matching.new(:absolute(0.2), max_shift: :absolute(2.0))
+  hits = library.search(PeakList.of([(11.0, 1.0), (21.0, 1.0)]), matching)
+  expect hits.map(hit => (hit.index, hit.shift.value())) == [(1, 0.5), (0, 1.0)]
+}
+
+test "of two entries that are equally close, the first added wins" {
+  offset = each(0.125, -0.125)
+  library = library_with([[(10.0 + offset, 1.0)], [(10.0 - offset, 1.0)]])
+  (query, matching) = (PeakList.of([(10.0, 1.0)]), Matching.new(:absolute(0.2)))
+  expect library.search(query, matching).map(hit => hit.index) == [0, 1]
+  expect amounts(library.explain(query, matching).components) == [(0, 1.0)]
+  expect amounts(library.fit(query, matching).components) == [(0, 1.0)]
+}

@@ -7,7 +7,9 @@ import ./library { Component, Fit, Library, Thresholds }
 import ./mixture_model {
   Blend, anything, blend, delicate_strength, drawn_thresholds, is_good, whole_strength,
 }
-import ./model { Sketch, Width, drawn, length, library_of, moved, plain_score, rounding, shifted }
+import ./model {
+  Sketch, Width, drawn, length, library_of, moved, plain_distance, plain_score, rounding, shifted,
+}
 import ./pairing { Pair }
 import ./peak_list { Peak }
 
@@ -28,13 +30,27 @@ fn Blend.candidates(
 ) -> List<Component> {
   var candidates = List<Component>()
   for index, entry in @library.entries {
-    if @library.entries[..index].any(other => other.list.peaks == entry.list.peaks) { continue }
     pairs = compare(@query, shifted(entry.list, shift), Matching.new(matching.tolerance)).pairs
     found = @component(index, shift, pairs)
     if not pairs.is_empty() and is_good(found, thresholds) { candidates.push(found) }
   }
 
-  candidates
+  candidates.filter(found => {
+    alike = candidates.filter(other => @predict_alike(found, other))
+    alike.min_by(other => (@distance(other), other.index))?.index == found.index
+  })
+}
+
+fn Blend.distance(self, found: Component) -> F64 {
+  plain_distance(@query, @library.entries[found.index].list, found.pairs, found.shift)
+}
+
+// Whether they predict the same at every spot, apart from one factor. Whole strengths round
+// nothing.
+fn Blend.predict_alike(self, a: Component, b: Component) -> Bool {
+  spots = @spots([a, b])
+  (ours, theirs) = (spots.sum(spot => spot.parts[0]), spots.sum(spot => spot.parts[1]))
+  spots.all(spot => spot.parts[0] * theirs == spot.parts[1] * ours)
 }
 
 // `parts` has what each component predicts there.

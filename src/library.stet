@@ -53,15 +53,16 @@ pub fn Library.search(self, query: PeakList, matching: Matching, top: Size? = no
     hit.reports(compare(query, @entries[hit.index].list, matching))
   }
 
-  claim are_ranked(result)
+  claim are_ranked(result, query, @entries)
   claim if top is some(count) { result.size <= count }
 
   // An entry that has pairs is left out only when the top is full of ones that rank above it.
   claim every index, entry in @entries {
-    found = compare(query, entry.list, matching)
-    found.pairs.is_empty()
+    Comparison { score, shift, pairs } = compare(query, entry.list, matching)
+    own = Hit { label: entry.label, index, score, shift, pairs }
+    pairs.is_empty()
       or result.any(hit => hit.index == index)
-      or (top == result.size and result.all(hit => outranks(hit, found.score, index)))
+      or (top == result.size and result.all(hit => outranks(hit, own, query, @entries)))
   }
 
   var hits = List<Hit>()
@@ -81,18 +82,18 @@ pub fn Library.search(self, query: PeakList, matching: Matching, top: Size? = no
     }
   }
 
-  rank(edit hits)
+  @rank(edit hits, query)
   if top is some(count) { hits.truncate(count) }
   hits
 }
 
-fn rank(edit hits: List<Hit>) {
+fn Library.rank(self, edit hits: List<Hit>, query: PeakList) {
   proved require hits.all(hit => hit.score > 0.0)
   proved require every later in 0..hits.size {
     every earlier in 0..later { hits[earlier].index != hits[later].index }
   }
 
-  claim are_ranked(hits) and is_permutation(hits, old hits)
+  claim are_ranked(hits, query, @entries) and is_permutation(hits, old hits)
 
   hits.sort_by(hit => (-hit.score, hit.index))
 }

@@ -1,3 +1,4 @@
+import ./mixture_model { standing }
 import ./model { Scale, Sketch, Width, best_score, drawn, library_of, rounding }
 
 fn lamps() -> Library {
@@ -34,7 +35,8 @@ test "every entry that can score is ranked by its best score" (
   sketch: Sketch,
   width: Width,
 ) {
-  hits = library_of(entries).search(drawn(sketch), Matching.new(width.distance()))
+  (library, matching) = (library_of(entries), Matching.new(width.distance()))
+  hits = library.search(drawn(sketch), matching)
   for index, entry in entries {
     expected = best_score(drawn(sketch), drawn(entry), width.distance())
     own = hits.filter(hit => hit.index == index)
@@ -42,9 +44,7 @@ test "every entry that can score is ranked by its best score" (
     expect own.all(hit => hit.label == "entry {index}" and hit.score.is_near(expected, rounding))
   }
 
-  for at in 1..hits.size {
-    expect (-hits[at - 1].score, hits[at - 1].index) < (-hits[at].score, hits[at].index)
-  }
+  expect hits.map(hit => standing(library, hit.index, drawn(sketch), matching)).is_sorted()
 }
 
 test "scaling a query leaves its ranking unchanged" (

@@ -1,6 +1,6 @@
 import ./mixture_model {
-  Blend, anything, blend, candidate, delicate_strength, drawn_thresholds, is_good, subtracted,
-  whole_strength,
+  Blend, anything, blend, candidate, delicate_strength, drawn_thresholds, is_good, standing,
+  subtracted, whole_strength,
 }
 import ./model { Scale, Sketch, Width, drawn, is_close, library_of, moved, rounding }
 
@@ -173,10 +173,10 @@ fn expect_best_steps(
     expect good.any(other => is_same_match(found, other))
     expect good.all(other => other.score <= found.score + rounding)
 
-    // Rounding decides which scores are equal, and then the earlier entry wins.
+    // Rounding decides which scores are equal, and then the search's order does.
+    first = standing(library, found.index, left, matching)
     for other in good {
-      score = compare(left, library.entries[other.index].list, matching).score
-      expect (-found.score, found.index) <= (-score, other.index)
+      expect first <= standing(library, other.index, left, matching)
     }
 
     left = subtracted(query, left, library.entries[found.index].list, found.pairs, found.amount)

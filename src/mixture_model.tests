@@ -3,7 +3,7 @@
 import random { Rng }
 import ./comparison { Matching, compare }
 import ./library { Component, Library, Thresholds }
-import ./model { plain_score }
+import ./model { plain_distance, plain_score }
 import ./pairing { Pair }
 import ./peak_list { Peak, PeakList }
 
@@ -58,6 +58,19 @@ pub fn drawn_thresholds(seed: u32) -> Thresholds {
     min_share: minimums[rng.below(minimums.size)],
     max_components: if rng.chance(0.2) { Size(rng.below(4)) } else { none },
   }
+}
+
+// The entry with the least of these ranks first.
+pub fn standing(
+  library: Library,
+  index: Size,
+  query: PeakList,
+  matching: Matching,
+) -> (F64, F64, F64, Size) {
+  entry = library.entries[index].list
+  found = compare(query, entry, matching)
+  distance = plain_distance(query, entry, found.pairs, found.shift)
+  (-found.score, found.shift.value().abs(), distance, index)
 }
 
 // The component that an entry would be if it were subtracted next, or none if it has no pairs.

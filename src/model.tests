@@ -65,6 +65,13 @@ pub fn plain_score(query: PeakList, entry: PeakList, pairs: [Pair]) -> F64 {
   as_cosine(dot, query, entry)
 }
 
+// The total distance between the paired peaks, after a shift.
+pub fn plain_distance(query: PeakList, entry: PeakList, pairs: [Pair], shift: Distance) -> F64 {
+  pairs.sum(pair => {
+    (query.peaks[pair.query].position - moved(entry.peaks[pair.entry].position, shift)).abs()
+  })
+}
+
 fn as_cosine(dot: F64, query: PeakList, entry: PeakList) -> F64 {
   if dot == 0.0 { 0.0 } else { dot / length(query) / length(entry) }
 }

@@ -31,16 +31,27 @@ pub spec fn is_within_tolerance(
 ) -> Bool {
   ours = query.peaks.get(pair.query) else return false
   theirs = entry.peaks.get(pair.entry) else return false
-  shifted = match shift {
-    :absolute(offset) => theirs.position + offset
-    :relative(fraction) => theirs.position * (1.0 + fraction)
-  }
-
-  gap = (ours.position - shifted).abs()
+  gap = gap_between(ours.position, theirs.position, shift)
   gap.is_finite() and match tolerance {
     :absolute(width) => gap <= width
     :relative(fraction) => gap <= fraction * ours.position.abs()
   }
+}
+
+// It's infinite if either peak isn't there.
+pub spec fn gap_of(pair: Pair, query: PeakList, entry: PeakList, shift: Distance) -> F64 {
+  ours = query.peaks.get(pair.query) else return F64.infinity()
+  theirs = entry.peaks.get(pair.entry) else return F64.infinity()
+  gap_between(ours.position, theirs.position, shift)
+}
+
+spec fn gap_between(query_position: F64, entry_position: F64, shift: Distance) -> F64 {
+  shifted = match shift {
+    :absolute(offset) => entry_position + offset
+    :relative(fraction) => entry_position * (1.0 + fraction)
+  }
+
+  (query_position - shifted).abs()
 }
 
 pub spec fn is_allowed_shift(shift: Distance, limit: Distance) -> Bool {
@@ -101,18 +112,31 @@ pub spec fn is_unbeaten(
   }
 }
 
-// The best come first, those that tie are in the library's order, and no entry comes twice.
-pub spec fn are_ranked(hits: [Hit]) -> Bool {
+// The best come first, and no entry comes twice.
+pub spec fn are_ranked(hits: [Hit], query: PeakList, entries: [Entry]) -> Bool {
   every later in 0..hits.size {
     every earlier in 0..later {
       (a, b) = (hits[earlier], hits[later])
-      a.index != b.index and outranks(a, b.score, b.index)
+      a.index != b.index and outranks(a, b, query, entries)
     }
   }
 }
 
-pub spec fn outranks(hit: Hit, score: F64, index: Int) -> Bool {
-  hit.score > score or (hit.score == score and hit.index < index)
+// The library's order decides only if the scores, the shifts' sizes and the distances are all
+// equal. Two distances that are both too great for a float aren't judged here.
+pub spec fn outranks(a: Hit, b: Hit, query: PeakList, entries: [Entry]) -> Bool {
+  if a.score != b.score { return a.score > b.score }
+  (our_shift, their_shift) = (a.shift.value().abs(), b.shift.value().abs())
+  if our_shift != their_shift { return our_shift < their_shift }
+  (ours, theirs) = (distance_of(a, query, entries), distance_of(b, query, entries))
+  if ours != theirs { return ours < theirs }
+  ours == F64.infinity() or a.index < b.index
+}
+
+// The total distance between a hit's paired peaks, after its shift.
+pub spec fn distance_of(hit: Hit, query: PeakList, entries: [Entry]) -> F64 {
+  entry = entries.get(hit.index) else return 0.0
+  hit.pairs.sum(pair => gap_of(pair, query, entry.list, hit.shift))
 }
 
 pub spec fn is_fair_component(

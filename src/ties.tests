@@ -1,6 +1,9 @@
 // Searches and mixtures in which several entries agree equally well with the query.
+import random { Rng }
 import ./comparison { Matching }
 import ./library { Component, Library }
+import ./mixture_model { anything, standing }
+import ./model { Width }
 import ./peak_list { Peak, PeakList }
 
 fn library_with(entries: [List<(F64, F64)>]) -> Library {
@@ -73,3 +76,81 @@ test "of two entries that are equally close, the first added wins" {
   expect amounts(library.explain(query, matching).components) == [(0, 1.0)]
   expect amounts(library.fit(query, matching).components) == [(0, 1.0)]
 }
+
+test "distances are told apart at both ends of a float's range" {
+  (far, near) = each((1.7e308, 1.6e308), (1e-323, 5e-324))
+  library = library_with([[(-far, 1.0), (far, 1.0)], [(-near, 1.0), (near, 1.0)]])
+  (query, matching) = (PeakList.of([(0.0, 1.0), (0.0, 1.0)]), Matching.new(:absolute(far)))
+  expect library.search(query, matching).map(hit => hit.index) == [1, 0]
+  expect amounts(library.fit(query, matching).components) == [(1, 1.0)]
+}
+
+test "candidates predict the same only if their unpaired peaks are at the same positions" {
+  (position, count) = each((30.0, 1), (30.15, 2))
+  library = library_with([[(10.15, 2.0), (position, 1.0)], [(10.0, 2.0), (30.0, 1.0)]])
+  fit = library.fit(PeakList.of([(10.0, 5.0)]), Matching.new(:absolute(0.2)))
+  expect fit.components.size == count and fit.components.any(found => found.index == 1)
+}
+
+test "a candidate's unpaired peaks at one position predict their sum" {
+  library = library_with([[(10.15, 1.0), (30.0, 1.0), (30.0, 1.0)], [(10.0, 1.0), (30.0, 2.0)]])
+  fit = library.fit(PeakList.of([(10.0, 5.0)]), Matching.new(:absolute(0.2)), anything)
+  expect amounts(fit.components) == [(1, 1.0)]
+}
+
+test "a closer candidate doesn't displace one whose strengths differ by more than rounding" {
+  library = library_with([[(10.15, 1.0), (20.15, 2.0)], [(10.0, 1.0), (20.0, 2.0 + 1e-11)]])
+  fit = library.fit(PeakList.of(doublet), Matching.new(:absolute(0.2)))
+  expect amounts(fit.components) == [(0, 1.0)]
+}
+
+// Measurements of one pattern, each in its own units. Their peaks are up to 6/64 from the
+// pattern's, so distances often tie. Some are so faint that a change of units rounds most of their
+// digits.
+fn neighbors(edit rng: Rng) -> Library {
+  pattern = List.filled_by(1 + rng.below(4), at => {
+    (0.1 + rng.float()) * if at > 0 and rng.chance(0.1) { 1e-319 } else { 1.0 }
+  })
+
+  library_with(List.filled_by(6, _ => {
+    factor = 0.1 + 10.0 * rng.float()
+    List.filled_by(pattern.size, at => {
+      (F64(100 * (at + 1)) + F64(rng.below(13) - 6) / 64.0, pattern[at] * factor)
+    })
+  }))
+}
+
+test "neighbors rank by score, shift and distance, and only then by their order" (
+  seed: u32,
+  limit: Width,
+) {
+  var rng = random.new(seed)
+  library = neighbors(edit rng)
+  (query, matching) = (library.entries[3].list, Matching.new(:absolute(0.2), limit.shift_limit()))
+  expected = List.filled_by(6, index => standing(library, index, query, matching)).sorted()
+  for top in 1..=6 {
+    expect library.search(query, matching, top).map(hit => hit.index)
+      == expected[..top].map(it => it.3)
+  }
+}
+
+test "a copy of an entry is never reported as a neighbor at other positions" (
+  seed: u32,
+  limit: Width,
+) {
+  var rng = random.new(seed)
+  (library, matching) = (neighbors(edit rng), Matching.new(:absolute(0.2), limit.shift_limit()))
+  for entry in library.entries {
+    query = entry.list
+    first = library.entries.find_where(other => positions(other.list) == positions(query))
+    expect library.search(query, matching).first()?.index == first
+    for components in [
+      library.explain(query, matching).components,
+      library.fit(query, matching, anything).components,
+    ] {
+      expect components.size == 1 and components[0].index == first
+    }
+  }
+}
+
+fn positions(list: PeakList) -> List<F64> { list.peaks.map(peak => peak.position) }

@@ -15,6 +15,7 @@
 9. No other amounts of a fit's components, with their pairs, give a smaller misfit, up to rounding.
 10. When I give a shift, neither the fit nor any component reports a different one.
 11. If a fit has components, asking again with the shift that it reported gives exactly the same answer.
+12. The library's order decides between two hits only when their scores, the sizes of their shifts and their distances are all equal.
 
 ## Other rules
 - Weighted agreement is the cosine: the sum of the products of paired strengths, once each list is scaled to length 1. How close a pair is, within the tolerance, only breaks ties.
@@ -23,7 +24,7 @@
 - A tolerance includes its edges, and gaps and shifts are worked out in floats, as `shift.move` does. So rounding decides a pair that's exactly at the edge. With a tolerance of 0, no relative shift takes 100 to exactly 110.
 - Of the pairings that agree equally well, the one that needs the least shift wins, and at one shift, the one whose pairs are closest. That's judged before the shift is fitted, so an equally strong peak may be closer at the reported shift. Agreements and scores are compared after rounding, which can break an exact tie.
 - The reported shift is the least-squares fit of the pairs, weighted by their agreement, or as near to that as the tolerance and the limit allow. With no pairs it's 0.
-- Entries with equal scores rank in the order that they were added.
+- Hits' scores, shifts and distances are compared as floats, with no margin, so rounding may settle a near tie. A distance is in the positions' own units, even if the tolerance is relative.
 - Positions may be negative. Peaks at the same position stay separate, weakest first, and keep that order as a mixture is subtracted. Pairs can't cross that order.
 - A peak of strength 0 is accepted, but is never paired or reported as unexplained. An empty list scores 0.
 - A good match is one that meets three thresholds that the caller can change: on its score, on how much of the entry was found, and on how much of the query it explains.
@@ -37,7 +38,8 @@
 - Long, crowded lists may take seconds to compare, as README.md says under Speed.
 
 ## Other rules of a fit
-- Entries are identical if their peaks are, whatever their labels.
+- Two candidates predict at the same peaks if they pair the same peaks of the query, and their unpaired peaks are at exactly the same shifted positions. Labels don't matter.
+- Their strengths are the same, apart from one factor, if each is to one part in 1e13, since most factors round them. A peak under 1e-280 of its entry's strongest isn't compared, since a factor can round it away.
 - Shares within one part in 1e11 of each other tie, and are reported as equal, so that rounding doesn't decide which comes first or is dropped.
 - An amount is only rounding error if the other candidates can make up for it to within about 1e-14 of the peaks that it's linked to, or 1e-13 where there are thousands. Candidates are linked by sharing a peak, directly or through others. So neither an unknown peak nor an unrelated component hides a trace.
 - The cutoffs apply to the query peaks that a component pairs, and the billionth is of the measured strength. A peak that only a dropped candidate pairs is unexplained in full. The misfit counts every difference, so an exact mixture's may be about 1e-16.

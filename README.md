@@ -53,6 +53,8 @@ demo/main.stet diagnoses a pump, with a relative tolerance and shift. Build it w
 
 **The score** is the cosine of the two lists, from 0 to 1. It's good to about eight places for lists of 100 peaks, and seven for 10,000. Unpaired peaks on either side lower it, and strong peaks count most. To give weak peaks more say in a search, pass the square roots of the strengths.
 
+**Of hits with equal scores,** the one whose shift is nearer 0 ranks first. Next comes the closer one, which has the smaller total distance between paired peaks, after its shift. Last comes the library's order. Rounding may settle a near tie. `top`, each step of `explain`, and a fit's choice of shift all follow this order.
+
 **A relative tolerance** is a fraction of the query peak's position, so 5 ppm is `:relative(5e-6)`.
 
 **A pair that's exactly at the edge of the tolerance** is decided by rounding. That's common where positions are rounded to a decimal place: as floats, 589.2 and 589.0 are a little more than 0.2 apart. So make the tolerance half a step wider, such as 0.25 for positions in steps of 0.1.
@@ -95,7 +97,7 @@ for found in fit.components { Console.print("{found.amount.to_fixed(2)} x {found
 
 A fit has four steps:
 1. **The shift** is the one that you give, or else that of a search's first hit that meets `min_score` and `min_coverage`. If there's none, it's 0, and there are no components.
-2. **The candidates** are the entries that have a pair, and meet those two thresholds, at exactly that shift. Several may pair the same peak. Of identical entries, only the first counts.
+2. **The candidates** are the entries that have a pair, and meet those two thresholds, at exactly that shift. Several may pair the same peak. Of those that predict the same strengths at the same peaks, paired or not, apart from one factor, only the closest at that shift counts. If they're equally close, it's the first added.
 3. **The amounts,** each 0 or more, have the least sum of squared differences between predicted and measured strengths. A candidate's unpaired peak is measured as 0, and those at exactly the same position add up.
 4. **The least share is dropped,** and the rest are refitted, until those above 0 meet `min_share` and `max_components`. In a tie, the last added goes. Where more is predicted than measured, the shares divide the measured strength in proportion.
 
@@ -144,7 +146,7 @@ These hold for every call that returns, in floating-point arithmetic. src/rules.
 - **Pairs.** In a comparison, a hit or a mixture's component, no peak is paired twice, none of strength 0 is paired, and the pairs follow the order of both lists. Each pair is within tolerance at the reported shift, and that shift is within `max_shift`.
 - **The best pairing.** With no `max_shift`, no other pairing agrees better than a comparison's or a hit's. With one, theirs is at least as good as any pairing with no shift, but that no other shift does better is only tested. Agreement here is the sum of the products of the paired peaks' weights, which are their strengths scaled to whole numbers. That scaling is only tested.
 - **Scores.** A score is from 0 to 1, and is 0 exactly when there are no pairs. A comparison's is worked out from the agreement of just the pairs that it reports. That it's the cosine is only tested.
-- **Searches.** A hit holds what `compare` returns for its entry. Hits are in order of score, ties are in the library's order, and no entry comes twice. An entry that has pairs is left out only when there are `top` hits that rank above it.
+- **Searches.** A hit holds what `compare` returns for its entry. Hits are in order of score, then size of shift, then distance, and only then in the library's order. No entry comes twice. An entry that has pairs is left out only when there are `top` hits that rank above it. The order of two distances that are both too great for a float is only tested.
 - **Components.** Each is a different entry, with a finite amount above 0. The score, coverage and share that it reports meet the thresholds, to within a millionth part, and there are no more than `max_components`.
 - **Subtraction.** It never leaves a negative strength. The unexplained peaks are the query's own, with none added, moved, reordered or strengthened, and none of strength 0. A peak that no component pairs keeps all its strength. A paired peak loses at least what any one component predicts for it, or else all that it had.
 - **Fits.** What's said above of pairs, components and subtraction holds for `fit` as for `explain`. Every component has the one reported shift, its pairs are within tolerance there, and no other pairing there agrees better. Components are in order of their reported shares, and ties are in the library's order. Each missing strength is above 0.
@@ -161,7 +163,8 @@ These hold for every call that returns, in floating-point arithmetic. src/rules.
 - That the weights are in proportion to the strengths, and that the score is their cosine. Scores are compared with a model that tries every pairing of up to 6 peaks.
 - That the shift is the best one, the least among equals, and the best fit of its pairs. Lists of up to 20 peaks are compared with a model that works out its own shifts to try. Positions in whole steps, of 5e-324 up to 8e306, test the shifts that hold only at the very edge of the tolerance.
 - That a close match isn't paired again at every shift that ties with it.
-- That the closest pairs win a tie.
+- That the closest pairs win a tie between pairings.
+- That a fit counts only the closest of the candidates that predict the same. In drawn libraries of neighbors, neither `search`, `explain` nor `fit` takes a copy of one for another.
 - That `explain` takes the best good match at each step, stops only when there's none or it has `max_components`, and works out the right scores, amounts, coverages, shares and remainders. A model follows each step, with drawn thresholds. Drawn units test that it fails just when a component's amount doesn't fit.
 - That with the default thresholds, an unknown peak changes no component or amount. Drawn mixtures get one that's up to as strong as leaves each component its `min_share`. NOTES.md says what rounding can still change.
 - That scaling a query leaves its scores unchanged, in `compare`, `search` and `explain`. Whole strengths are scaled by 1e-300 to 1e300. Faint peaks and near ties, down to one part in 1e15, are scaled by 1e-250 to 1e250. NOTES.md says what rounding can still change in a mixture.

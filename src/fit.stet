@@ -154,10 +154,6 @@ fn Library.candidates(
     if pairs.is_empty() { continue }
     coverage = coverage_of(entry.list, pairs)
     if not thresholds.admit(score, coverage) { continue }
-    if candidates.any(earlier => @entries[earlier.index].list.peaks == entry.list.peaks) {
-      continue
-    }
-
     label = entry.label
     candidates.push(Component {
       label,
@@ -171,7 +167,24 @@ fn Library.candidates(
     })
   }
 
+  counted = @closest_of_each_kind(candidates, query, shift)
+  candidates.retain(found => counted.has(found.index))
   candidates
+}
+
+// No measurement tells apart candidates that predict the same, apart from one factor. This returns
+// the index of the closest of each such kind, or in a tie, the first added.
+fn Library.closest_of_each_kind(
+  self,
+  candidates: [Component],
+  query: PeakList,
+  shift: Distance,
+) -> Set<Size> {
+  closest_first = candidates.sorted_by(found => {
+    (total_distance(query, @entries[found.index].list, found.pairs, shift), found.index)
+  })
+
+  Set.of(distinct_layers(query, @layers(closest_first), shift).map(at => closest_first[at].index))
 }
 
 fn Library.layers(self, candidates: [Component]) -> List<Layer> {

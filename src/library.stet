@@ -2,15 +2,15 @@
 
 part fit, mixture
 
-import ./comparison { Comparison, Matching, compare, compare_at }
+import ./comparison { Comparison, Matching, compare, compare_at, total_distance }
 import ./distance { Distance }
-import ./overlay { Layer, Overlay }
+import ./overlay { Layer, Overlay, distinct_layers }
 import ./pairing { Pair }
 import ./peak_list { Peak, PeakList }
 import ./rules {
-  are_by_share, are_different_entries, are_ranked, are_subtracted, is_allowed_shift, is_best_at,
-  is_fair_component, is_fair_pairing, is_good_match, is_paired, is_remainder_of, is_within_limit,
-  keeps_unpaired, outranks,
+  are_by_share, are_different_entries, are_ranked, are_subtracted, gap_of, is_allowed_shift,
+  is_best_at, is_fair_component, is_fair_pairing, is_good_match, is_paired, is_remainder_of,
+  is_within_limit, keeps_unpaired, outranks,
 }
 import ./subtraction { explained_parts, fitted_amount, share_removed, subtract, subtract_together }
 
@@ -38,7 +38,7 @@ spec fn Hit.reports(self, found: Comparison) -> Bool {
 }
 
 // Returns the entries that pair with any of the query's peaks, best first, or just the `top` few.
-// Those with equal scores stay in the order that they were added.
+// Of equal scores, the lesser shift comes first, then the closer pairs, and then the first added.
 pub fn Library.search(self, query: PeakList, matching: Matching, top: Size? = none) -> List<Hit> {
   claim every hit in result {
     @entries.get(hit.index) is some(entry)
@@ -88,12 +88,21 @@ pub fn Library.search(self, query: PeakList, matching: Matching, top: Size? = no
 }
 
 fn Library.rank(self, edit hits: List<Hit>, query: PeakList) {
-  proved require hits.all(hit => hit.score > 0.0)
+  proved require every hit in hits {
+    hit.score > 0.0
+      and hit.shift.value().is_finite()
+      and @entries.get(hit.index) is some(entry)
+      and hit.pairs.all(pair => gap_of(pair, query, entry.list, hit.shift) >= 0.0)
+  }
+
   proved require every later in 0..hits.size {
     every earlier in 0..later { hits[earlier].index != hits[later].index }
   }
 
   claim are_ranked(hits, query, @entries) and is_permutation(hits, old hits)
 
-  hits.sort_by(hit => (-hit.score, hit.index))
+  hits.sort_by(hit => {
+    distance = total_distance(query, @entries[hit.index].list, hit.pairs, hit.shift)
+    (-hit.score, hit.shift.value().abs(), distance, hit.index)
+  })
 }

@@ -68,6 +68,56 @@ fn sites_of(query: PeakList, layers: [Layer], shift: Distance) -> List<Site> {
   sites + unpaired.values()
 }
 
+// Returns the layers' indexes, without any that predicts the same as an earlier one of them, apart
+// from one factor.
+pub fn distinct_layers(query: PeakList, layers: [Layer], shift: Distance) -> List<Size> {
+  shapes = shapes_of(sites_of(query, layers, shift), layers.size)
+  var distinct = List<Size>()
+  for layer, shape in shapes {
+    if not distinct.any(earlier => are_alike(shapes[earlier], shape)) { distinct.push(layer) }
+  }
+
+  distinct
+}
+
+// A layer's shape is its total height at each of its sites, in order, as a fraction of the highest.
+data Point { site: Size, height: F64 }
+
+// A shape leaves out lower heights, since a factor can round most of their digits away, or all.
+const least_height = 1e-280
+
+// Heights that differ by less than this fraction are the same, since most factors round them.
+const height_margin = 1e-13
+
+fn shapes_of(sites: [Site], layer_count: Size) -> List<List<Point>> {
+  var shapes = List.filled(layer_count, List<Point>())
+  for at, site in sites {
+    for part in site.parts {
+      if part.height < least_height { continue }
+      edit shape = shapes[part.layer]
+      if shape.last()?.site != at { shape.push(Point { site: at, height: 0.0 }) }
+      shape[shape.size - 1].height += part.height
+    }
+  }
+
+  for edit shape in shapes {
+    highest = shape.max_by(point => point.height)?.height else panic("a layer has no strength")
+    for edit point in shape { point.height /= highest }
+  }
+
+  shapes
+}
+
+fn are_alike(ours: [Point], theirs: [Point]) -> Bool {
+  if ours.size != theirs.size { return false }
+  for at, point in ours {
+    if point.site != theirs[at].site { return false }
+    if not point.height.is_near(theirs[at].height, point.height * height_margin) { return false }
+  }
+
+  true
+}
+
 // Returns each layer's place in its group, and the number of layers in each group.
 fn grouped(layers: [Layer], sites: [Site]) -> (List<Member>, List<Size>) {
   var links = UnionFind.new()

@@ -139,6 +139,14 @@ pub data Scale { digits: u16, exponent: Exponent }
 
 pub fn Scale.factor(self) -> F64 { F64.from_decimal(Int(@digits) + 1, @exponent) }
 
+// Park and Miller's generator of numbers from 0 to 1, which is easy to repeat in any language.
+pub data Draws { state: Int }
+
+pub fn Draws.next(edit self) -> F64 {
+  @state = 48_271 * @state % 2_147_483_647
+  F64(@state) / 2_147_483_647.0
+}
+
 pub fn library_of(sketches: [Sketch]) -> Library {
   var library = Library.new()
   for index, sketch in sketches { library.add("entry {index}", drawn(sketch)) }

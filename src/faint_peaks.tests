@@ -62,3 +62,7 @@ test "forty computed bands have the same amounts with their tails as without" {
   expect twelfth.map(found => found.amount.round_to(4)) == [0.9624]
   bands.expect_same_without_tails()
 }
+
+test "no bands' amounts depend on their tails" (seed: u16) {
+  drawn_bands(Draws { state: Int(seed) + 1 }, 30).expect_same_without_tails()
+}

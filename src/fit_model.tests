@@ -1,17 +1,19 @@
 // A slow model of `fit`, written from the ticket. It tries every subset of the candidates, and
 // follows every way to settle a tie between amounts. Its pairs and hits come from `compare` and
 // `search`, which have models of their own.
+import random
 import ./comparison { Matching, compare }
 import ./distance { Distance }
 import ./library { Component, Fit, Library, Thresholds }
 import ./mixture_model {
-  Blend, anything, blend, delicate_strength, drawn_thresholds, is_good, whole_strength,
+  Blend, anything, blend, delicate_strength, drawn_thresholds, is_good, partly_vanishing,
+  whole_strength,
 }
 import ./model {
   Sketch, Width, drawn, length, library_of, moved, plain_distance, plain_score, rounding, shifted,
 }
 import ./pairing { Pair }
-import ./peak_list { Peak }
+import ./peak_list { Peak, PeakList }
 
 // Its amount and share are 1, until they're worked out.
 fn Blend.component(self, index: Size, shift: Distance, pairs: [Pair]) -> Component {
@@ -192,6 +194,14 @@ fn Blend.expect_modeled_at(
 
 // Works the rest of an answer out from its components, and checks that their amounts are the best.
 fn Blend.expect_consistent(self, fit: Fit) {
+  @expect_best_amounts(fit)
+  spots = @spots(fit.components)
+  expect_differences(fit.unexplained, spots, sign: 1.0)
+  expect_differences(fit.missing, spots.sorted_by(spot => spot.position), sign: -1.0)
+}
+
+// The shares and the misfit have to follow from them too.
+fn Blend.expect_best_amounts(self, fit: Fit) {
   (spots, size) = (@spots(fit.components), length(@query))
   for at, found in fit.components {
     expect found.share.is_near(share_of(spots, at), 2e-11 * found.share)
@@ -204,8 +214,6 @@ fn Blend.expect_consistent(self, fit: Fit) {
   error = spots.sum(spot => spot.shortfall().powi(2)).sqrt()
   expect 0.0 <= fit.misfit <= 1.0
   expect fit.misfit.is_near(if size == 0.0 { 0.0 } else { error / size }, 1e-14)
-  expect_differences(fit.unexplained, spots, sign: 1.0)
-  expect_differences(fit.missing, spots.sorted_by(spot => spot.position), sign: -1.0)
 }
 
 fn expect_differences(listed: [Peak], spots: [Spot], sign: F64) {
@@ -297,6 +305,22 @@ test "among faint peaks and near ties, no other amounts give a smaller misfit" (
     for thresholds in [anything, drawn_thresholds(seeds.1)] {
       mixed.expect_consistent(mixed.library.fit(mixed.query, matching, thresholds))
     }
+  }
+}
+
+test "however faint some of the entries' peaks are, no other amounts give a smaller misfit" (
+  seed: u32,
+) {
+  var rng = random.new(seed), library = Library.new()
+  for _ in 0..6 {
+    strengths = partly_vanishing(edit rng, 8)
+    library.add("entry", PeakList.of(List.filled_by(8, place => (F64(place), strengths[place]))))
+  }
+
+  query = PeakList.of(List.filled_by(8, place => (F64(place), F64(rng.below(6)))))
+  for thresholds in [anything, drawn_thresholds(seed)] {
+    fit = library.fit(query, Matching.new(:absolute(0.2)), thresholds)
+    Blend { library, query }.expect_best_amounts(fit)
   }
 }
 

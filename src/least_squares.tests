@@ -1,4 +1,5 @@
 import random { Rng }
+import ./mixture_model { partly_vanishing }
 
 // Each column has one unknown's factors.
 fn solver_for(columns: [List<F64>], targets: [F64]) -> Solver {
@@ -45,7 +46,6 @@ fn relatives(edit rng: Rng, count: Count, size: Count, closeness: Closeness) -> 
 type Count = Int where 1 <= it <= 12
 type Closeness = Int where 0 <= it <= 16
 
-// The error is convex, so it's least just where no change to one value lowers it.
 test "no value can be improved, as unknowns are excluded one by one" (
   seed: u32,
   count: Count,
@@ -54,7 +54,22 @@ test "no value can be improved, as unknowns are excluded one by one" (
 ) {
   var rng = random.new(seed)
   columns = relatives(edit rng, count, size, closeness)
-  targets = List.filled_by(size, _ => F64(rng.below(4)))
+  expect_best_values(columns, List.filled_by(size, _ => F64(rng.below(4))))
+}
+
+test "no value can be improved, however small some factors and targets are" (
+  seed: u32,
+  count: Count,
+  size: Count,
+) {
+  var rng = random.new(seed)
+  columns = List.filled_by(count, _ => partly_vanishing(edit rng, size))
+  expect_best_values(columns, partly_vanishing(edit rng, size))
+}
+
+// The error is convex, so it's least just where no change to one value lowers it.
+fn expect_best_values(columns: [List<F64>], targets: [F64]) {
+  (count, size) = (columns.size, targets.size)
   var solver = solver_for(columns, targets)
   for excluded in 0..count {
     expect solver.values[..excluded].all(value => value == 0.0)

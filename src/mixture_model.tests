@@ -44,6 +44,23 @@ pub fn delicate_strength(edit rng: Rng) -> F64 {
   F64(1 + rng.below(3)) * (1.0 + offset) * faintness
 }
 
+// About half are near 1, and at least one is. The rest are of any size down to the smallest float,
+// and many are near that.
+pub fn partly_vanishing(edit rng: Rng, size: Size) -> List<F64> {
+  var numbers = List.filled_by(size, _ => {
+    halvings = match rng.below(4) {
+      0 => rng.below(1075)
+      1 => 1074 - rng.below(30)
+      else => 0
+    }
+
+    (1.0 + rng.float()).ldexp(-halvings)
+  })
+
+  numbers[rng.below(size)] = 1.0
+  numbers
+}
+
 fn small_fraction(edit rng: Rng) -> F64 { F64(10.0).pow(-15.0 * rng.float()) }
 
 pub const anything = Thresholds { min_score: 0.0, min_coverage: 0.0, min_share: 0.0 }

@@ -12,7 +12,7 @@
 6. A number that makes no sense is refused where it comes in, and never turns into a score.
 7. With the default thresholds, adding a peak that no entry can pair to my query changes neither the components nor their amounts, up to rounding, so long as each of them still has its `min_share`.
 8. Every component meets the thresholds that I give.
-9. No other amounts of a fit's components, with their pairs, give a smaller misfit, up to rounding.
+9. No other amounts of a fit's components, with their pairs, give a smaller misfit, up to rounding, however faint some of their peaks are.
 10. When I give a shift, neither the fit nor any component reports a different one.
 11. If a fit has components, asking again with the shift that it reported gives exactly the same answer.
 12. The library's order decides between two hits only when their scores, the sizes of their shifts and their distances are all equal.

@@ -168,7 +168,7 @@ These hold for every call that returns, in floating-point arithmetic. src/rules.
 - That `explain` takes the best good match at each step, stops only when there's none or it has `max_components`, and works out the right scores, amounts, coverages, shares and remainders. A model follows each step, with drawn thresholds. Drawn units test that it fails just when a component's amount doesn't fit.
 - That with the default thresholds, an unknown peak changes no component or amount. Drawn mixtures get one that's up to as strong as leaves each component its `min_share`. NOTES.md says what rounding can still change.
 - That scaling a query leaves its scores unchanged, in `compare`, `search` and `explain`. Whole strengths are scaled by 1e-300 to 1e300. Faint peaks and near ties, down to one part in 1e15, are scaled by 1e-250 to 1e250. NOTES.md says what rounding can still change in a mixture.
-- That no other amounts of a fit's components give a smaller misfit. The squared differences are checked to have no slope there, also among faint peaks and near ties. The solver is tested on entries that differ by as little as one part in 1e16.
+- That no other amounts of a fit's components give a smaller misfit. The squared differences are checked to have no slope there, also among near ties, and where entries have peaks as faint as 5e-324. Computed bands get the same amounts with their tails as without. The solver is tested on entries that differ by as little as one part in 1e16.
 - That a fit finds the right shift, has the right candidates there or at a given shift, drops the right ones, and works out the right scores, coverages, shares, lists and misfit. A model tries every subset of up to 6 candidates. Drawn mixtures of related spectra are recovered, with no component that's only rounding error.
 - That scaling a query, or adding an unknown peak, changes none of a fit's components, and that its amounts scale or stay the same. In those tests, each peak has one partner, so that no pairings tie.
 

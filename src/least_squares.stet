@@ -95,8 +95,7 @@ fn rotate(edit upper: Row, edit lower: Row, unknown: Size) {
   require upper.factors.size == lower.factors.size
 
   if lower.factors[unknown] == 0.0 { return }
-  length = upper.factors[unknown].hypot(lower.factors[unknown])
-  (cosine, sine) = (upper.factors[unknown] / length, lower.factors[unknown] / length)
+  (cosine, sine) = direction(upper.factors[unknown], lower.factors[unknown])
   for at in 0..upper.factors.size {
     (a, b) = (upper.factors[at], lower.factors[at])
     upper.factors[at] = cosine * a + sine * b
@@ -107,6 +106,17 @@ fn rotate(edit upper: Row, edit lower: Row, unknown: Size) {
   upper.target = cosine * a + sine * b
   lower.target = cosine * b - sine * a
   lower.factors[unknown] = 0.0
+}
+
+// Scales a vector to a length of 1. Any other length would change the weight of the rotated rows.
+fn direction(x: F64, y: F64) -> (F64, F64) {
+  length = x.hypot(y)
+  if length >= F64.smallest_normal() { return (x / length, y / length) }
+
+  // That length has lost digits, so the vector is magnified first. A power of two rounds nothing.
+  (large_x, large_y) = (x / F64.smallest_normal(), y / F64.smallest_normal())
+  large_length = large_x.hypot(large_y)
+  (large_x / large_length, large_y / large_length)
 }
 
 fn Solver.solve(edit self) {

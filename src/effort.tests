@@ -4,6 +4,7 @@ import ./comparison { Matching, compare }
 import ./model { Width, shifted }
 import ./pairing { best_pairing }
 import ./peak_list { PeakList }
+import ./distance { Distance }
 
 // About one peak for each unit of position.
 fn dense_list(seed: u32, size: Size) -> PeakList {
@@ -38,4 +39,28 @@ const near_copy_size = 60
 
 test "ties cost few pairings, with any tolerance and limit" (seed: u32, width: Width, most: Width) {
   expect score_of_near_copy(seed, width, most) == 1.0
+}
+
+// Strengths that are alike leave the most shifts in doubt.
+fn even_list(edit rng: random.Rng) -> PeakList {
+  PeakList.of(List.filled_by(unrelated_size, _ => (rng.float() * F64(unrelated_size), rng.float())))
+}
+
+const unrelated_size = 200
+
+// The lists have thousands of pairs within reach, and no shift agrees much better than the rest.
+fn score_of_unrelated(seed: u32, crowding: Crowding, is_relative: Bool) -> F64 {
+  tested claim best_pairing.calls.size <= 5 * unrelated_size
+
+  var rng = random.new(seed)
+  (query, entry) = (even_list(edit rng), even_list(edit rng))
+  limit: Distance = if is_relative { :relative(0.1) } else { :absolute(20.0) }
+  compare(query, entry, Matching.new(:absolute(F64(crowding) / 2.0), limit)).score
+}
+
+// How many partners a peak has, on average.
+type Crowding = Int where 1 <= it <= 4
+
+test "unrelated lists cost few pairings" (seed: u32, crowding: Crowding, is_relative: Bool) {
+  expect 0.0 < score_of_unrelated(seed, crowding, is_relative) < 1.0
 }

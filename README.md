@@ -136,7 +136,19 @@ The fit doesn't search for a shift or refine yours, and reports yours even if th
 
 ## Speed
 
-A search of 10,000 entries of 40 peaks took about 15 ms, or 100 ms with a `max_shift` of 25 tolerances. `explain` takes one search for each component, and one more. It took three times that on a query so crowded that nearly every entry met `min_coverage`. A comparison's time and memory grow with the number of pairs that are within `max_shift` and the tolerance of each other, so long, crowded lists are slow: two of 1,000 peaks, with any shift allowed, took 0.3 s and 140 MB. Where each peak has several partners within tolerance, time grows faster than that number: two lists of 8,000 peaks, with four partners each and a `max_shift` of 2.5 tolerances, took from 0.5 to 8 s.
+A search of 10,000 entries of 40 peaks took about 15 ms, or 100 ms with a `max_shift` of 25 tolerances. `explain` takes one search for each component, and one more. It took three times that on a query so crowded that nearly every entry met `min_coverage`. A long query is slower, even against short entries: with that `max_shift`, one of 1,100 peaks took 1.5 s, and one of 3,100 took 13 s.
+
+A comparison's time and memory grow with the number of pairs that are within `max_shift` and the tolerance of each other, so long, crowded lists are slow. Each such pair takes about 130 bytes. These lists were unrelated, and a peak had about one partner at any shift:
+
+| Peaks in each | `max_shift` | Pairs | Time |
+|-|-|-|-|
+| 1,000 | any shift | 1 million | 0.7 s |
+| 2,000 | any shift | 4 million | 2.7 s |
+| 5,000 | 100 tolerances | 0.5 million | 0.7 s |
+| 20,000 | 100 tolerances | 2 million | 4 s |
+| 100,000 | 10 tolerances | 1 million | 15 s |
+
+Two lists of 8,000 peaks, with four partners each and a `max_shift` of 2.5 tolerances, took under 1 s, whether or not they matched.
 
 A fit against 10,000 entries of 40 peaks, 200 of them candidates, took up to 0.5 s. Where candidates share peaks, its time can grow with the cube of their number, and its memory with the square: 1,000 took up to 4 s, and 2,000 up to 40 s. A crowded query or a low `min_coverage` can make most of a library candidates, so raise `min_coverage` or `min_score` if a fit is slow.
 
@@ -161,8 +173,8 @@ These hold for every call that returns, in floating-point arithmetic. src/rules.
 ## What's only tested
 
 - That the weights are in proportion to the strengths, and that the score is their cosine. Scores are compared with a model that tries every pairing of up to 6 peaks.
-- That the shift is the best one, the least among equals, and the best fit of its pairs. Lists of up to 20 peaks are compared with a model that works out its own shifts to try. Positions in whole steps, of 5e-324 up to 8e306, test the shifts that hold only at the very edge of the tolerance.
-- That a close match isn't paired again at every shift that ties with it.
+- That the shift is the best one, the least among equals, and the best fit of its pairs. Lists of up to 20 peaks are compared with a model that works out its own shifts to try. For up to 60 peaks, ruling out whole groups of shifts is compared with trying each. Positions in whole steps, of 5e-324 up to 8e306, test the shifts that hold only at the very edge of the tolerance.
+- That a close match isn't paired again at every shift that ties with it, and that unrelated lists are paired at few of their shifts.
 - That the closest pairs win a tie between pairings.
 - That a fit counts only the closest of the candidates that predict the same. In drawn libraries of neighbors, neither `search`, `explain` nor `fit` takes a copy of one for another.
 - That `explain` takes the best good match at each step, stops only when there's none or it has `max_components`, and works out the right scores, amounts, coverages, shares and remainders. A model follows each step, with drawn thresholds. Drawn units test that it fails just when a component's amount doesn't fit.

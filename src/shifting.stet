@@ -16,7 +16,13 @@ import ./rules {
 data Edge { shift: F64, change: Int }
 
 // No pairing in the span agrees better than the bound, which is the total of its possible pairs.
-data Span { index: Size, low: F64, high: F64, bound: i128 }
+data Span { low: F64, high: F64, bound: i128 }
+
+// A pairing's agreement, and then the least shift that it needs, negated. The greater merit wins.
+type Merit = (i128, F64)
+
+// Consecutive spans, in which no pairing has more merit than the bound.
+data Group { spans: [Span], bound: Merit }
 
 // Of the pairings that agree best at any shift within the limit, returns one that needs the least.
 pub fn best_shifted_pairing(
@@ -40,38 +46,74 @@ pub fn best_shifted_pairing(
   if limit.value() == 0.0 { return best }
 
   spans = spans_between(edges(query, entry, tolerance, limit))
-  group_size = spans.size.isqrt()
-  var waiting = Heap.of(spans, is_more_promising), group_bounds = Map<Int, Int>()
-  var least_shift = 0.0
-  while waiting.pop(is_more_promising) is some(span) {
+  var waiting = Heap.of(spans, is_more_promising), tries_left = spans.size.isqrt()
+  var merit: Merit = (best.agreement, 0.0), goal: Merit? = none
+  while goal != merit and waiting.pop(is_more_promising) is some(span) {
     invariant every other in waiting.unordered() { other.is_inside(limit.value()) }
     invariant is_unbeaten(best.agreement, query, entry, tolerance, :absolute(0.0))
 
-    if not span.would_win(span.bound, best, least_shift) { break }
+    if span.merit(span.bound) <= merit { break }
 
-    // Their own bounds usually rule out all but a few spans, but not where crowded peaks compete
-    // for partners. Then it pays to rule out a whole group of neighboring spans with one pairing.
-    if spans.size - waiting.size > group_size {
-      start = span.index - span.index % group_size
-      bound = group_bounds.get_or_insert_by(start, () => {
-        group_bound(query, entry, tolerance, limit, spans[start..].first_items(group_size))
-      })
-
-      if not span.would_win(bound, best, least_shift) { continue }
+    // Their own bounds usually rule out all but a few spans, but not where peaks compete for
+    // partners. Then it pays to find the winner's merit first, and try only spans that could have
+    // it.
+    if tries_left == 0 {
+      goal = greatest_merit(query, entry, tolerance, limit, spans, merit)
     }
 
-    shift = limit.with_value(halfway(span.low, span.high))
+    tries_left -= 1
+    if goal is some(greatest) and span.merit(greatest.0) != greatest { continue }
+
     prove span.is_inside(limit.value())
-    found = best_pairing(query, entry, tolerance, shift)
-    if span.would_win(found.agreement, best, least_shift) {
+    found = best_pairing(query, entry, tolerance, span.middle(limit))
+    if span.merit(found.agreement) > merit {
+      merit = span.merit(found.agreement)
       best = found
-      least_shift = span.least_shift()
     }
   }
 
   best.shift = centered_shift(query, entry, best, tolerance, limit)
   best
 }
+
+// The greatest merit in any span, or the known one if none is greater. One pairing can rule out a
+// whole group of spans. If it doesn't, the group is halved, since a narrower one has a tighter
+// bound.
+fn greatest_merit(
+  query: PeakList,
+  entry: PeakList,
+  tolerance: Distance,
+  limit: Distance,
+  spans: [Span],
+  known: Merit,
+) -> Merit {
+  proved require is_length(tolerance)
+
+  var greatest = known, waiting = Heap<Group>()
+  for chunk in spans.chunks(spans.size.isqrt()) { waiting.push(Group.of(chunk), has_higher_bound) }
+  while waiting.pop(has_higher_bound) is some(group) and group.bound > greatest {
+    if group.spans is [span] {
+      agreement = best_pairing(query, entry, tolerance, span.middle(limit)).agreement
+      greatest = max(greatest, Group.of(group.spans, agreement).bound)
+    } else {
+      agreement = group_bound(query, entry, tolerance, limit, group.spans)
+      half = group.spans.size / 2
+      waiting.push(Group.of(group.spans[..half], agreement), has_higher_bound)
+      waiting.push(Group.of(group.spans[half..], agreement), has_higher_bound)
+    }
+  }
+
+  greatest
+}
+
+// No pairing in these spans agrees better than `most`.
+fn Group.of(spans: [Span], most: Int = Int.max_value()) -> Group {
+  var bound = spans[0].merit(0)
+  for span in spans { bound = max(bound, span.merit(min(span.bound, most))) }
+  Group { spans, bound }
+}
+
+fn has_higher_bound(a: Group, b: Group) -> Bool { a.bound > b.bound }
 
 // No pairing in these consecutive spans agrees better than the best one in which each pair may take
 // its own shift from among them.
@@ -92,10 +134,9 @@ spec fn Span.is_inside(self, most: F64) -> Bool { @low.abs() <= most and @high.a
 
 fn Span.least_shift(self) -> F64 { max(max(@low, -@high), 0.0) }
 
-// Whether this agreement, in this span, would beat the best pairing so far and the shift it needs.
-fn Span.would_win(self, agreement: i128, best: Pairing, least_shift: F64) -> Bool {
-  (agreement, -@least_shift()) > (i128(best.agreement), -least_shift)
-}
+fn Span.middle(self, kind: Distance) -> Distance { kind.with_value(halfway(@low, @high)) }
+
+fn Span.merit(self, agreement: i128) -> Merit { (agreement, -@least_shift()) }
 
 fn is_more_promising(a: Span, b: Span) -> Bool {
   a.bound > b.bound or (a.bound == b.bound and a.least_shift() < b.least_shift())
@@ -177,7 +218,7 @@ fn spans_between(sorted: [Edge]) -> List<Span> {
 
     // A single shift is only worth a try of its own where one interval ends as another starts.
     if left.shift < right.shift or (left.change > 0 and right.change < 0) {
-      spans.push(Span { index: spans.size, low: left.shift, high: right.shift, bound })
+      spans.push(Span { low: left.shift, high: right.shift, bound })
     }
   }
 

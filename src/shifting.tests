@@ -194,6 +194,29 @@ test "in crowded lists, the bounds never rule out the best span" (
   }
 }
 
+test "halving groups of spans finds the same merit as trying every span" (
+  seed: u32,
+  width: Width,
+  most: Width,
+  has_ties: Bool,
+) {
+  var rng = random.new(seed)
+  (query, entry) = (longer_list(edit rng, has_ties), longer_list(edit rng, has_ties))
+  (tolerance, limit) = (narrowed(width, edit rng), most.shift_limit())
+  spans = spans_between(edges(query, entry, tolerance, limit))
+  merits = spans.map(span => {
+    span.merit(best_pairing(query, entry, tolerance, span.middle(limit)).agreement)
+  })
+
+  expected = merits.max() else return
+  expect greatest_merit(query, entry, tolerance, limit, spans, known: merits[0]) == expected
+}
+
+// From 21 to 60 peaks.
+fn longer_list(edit rng: random.Rng, has_ties: Bool) -> PeakList {
+  PeakList.new([1, 2, 3].flat_map(_ => long_list(edit rng, has_ties).peaks))
+}
+
 fn crowded_list(edit rng: random.Rng) -> PeakList {
   PeakList.of(List.filled_by(15, _ => (rng.float() * 30.0 - 10.0, rng.float())))
 }

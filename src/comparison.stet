@@ -102,12 +102,14 @@ pub fn compare_at(
 
 // The total distance between paired peaks, after a shift. The second number is 0 unless that total
 // overflows, and then it's the total in a larger unit, so that those compare too.
+pub type TotalDistance = (F64, F64)
+
 pub fn total_distance(
   query: PeakList,
   entry: PeakList,
   pairs: [Pair],
   shift: Distance,
-) -> (F64, F64) {
+) -> TotalDistance {
   claim identical(result.0, pairs.sum(pair => gap_of(pair, query, entry, shift)))
   claim if pairs.all(pair => gap_of(pair, query, entry, shift) >= 0.0) {
     result.0 >= 0.0 and result.1 >= 0.0

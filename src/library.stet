@@ -2,13 +2,13 @@
 
 part fit, mixture
 
-import ./comparison { Comparison, Matching, compare, compare_at, total_distance }
+import ./comparison { Comparison, Matching, TotalDistance, compare, compare_at, total_distance }
 import ./distance { Distance }
 import ./overlay { Layer, Overlay, distinct_layers }
 import ./pairing { Pair }
 import ./peak_list { Peak, PeakList }
 import ./rules {
-  are_by_share, are_different_entries, are_ranked, are_subtracted, gap_of, is_allowed_shift,
+  are_by_share, are_different_entries, are_ranked, are_subtracted, distance_of, is_allowed_shift,
   is_best_at, is_fair_component, is_fair_pairing, is_good_match, is_paired, is_remainder_of,
   is_within_limit, keeps_unpaired, outranks,
 }
@@ -35,6 +35,19 @@ pub data Hit { label: Text, index: Size, score: F64, shift: Distance, pairs: Lis
 
 spec fn Hit.reports(self, found: Comparison) -> Bool {
   @score == found.score and identical(@shift, found.shift) and @pairs == found.pairs
+}
+
+spec fn Hit.is_measured(
+  self,
+  distances: [TotalDistance],
+  query: PeakList,
+  entries: [Entry],
+) -> Bool {
+  (total, overflow) = distances.get(@index) else return false
+  total == distance_of(self, query, entries)
+    and total >= 0.0
+    and overflow >= 0.0
+    and (overflow == 0.0 or not total.is_finite())
 }
 
 // Returns the entries that pair with any of the query's peaks, best first, or just the `top` few.
@@ -65,8 +78,11 @@ pub fn Library.search(self, query: PeakList, matching: Matching, top: Size? = no
       or (top == result.size and result.all(hit => outranks(hit, own, query, @entries)))
   }
 
-  var hits = List<Hit>()
+  // A distance is quickest to work out while its entry's peaks are still in the cache.
+  var hits = List<Hit>(), distances = List<TotalDistance>()
   for index, entry in @entries {
+    invariant distances.size == index
+    invariant every hit in hits { hit.is_measured(distances, query, @entries) }
     invariant every at, hit in hits {
       hit.index < index and every earlier in 0..at { hits[earlier].index < hit.index }
     }
@@ -77,22 +93,23 @@ pub fn Library.search(self, query: PeakList, matching: Matching, top: Size? = no
     }
 
     Comparison { score, shift, pairs } = compare(query, entry.list, matching)
+    distances.push(total_distance(query, entry.list, pairs, shift))
     if not pairs.is_empty() {
       hits.push(Hit { label: entry.label, index, score, shift, pairs })
     }
   }
 
-  @rank(edit hits, query)
+  @rank(edit hits, query, distances)
   if top is some(count) { hits.truncate(count) }
   hits
 }
 
-fn Library.rank(self, edit hits: List<Hit>, query: PeakList) {
+// `distances` has one for each entry.
+fn Library.rank(self, edit hits: List<Hit>, query: PeakList, distances: [TotalDistance]) {
   proved require every hit in hits {
     hit.score > 0.0
       and hit.shift.value().is_finite()
-      and @entries.get(hit.index) is some(entry)
-      and hit.pairs.all(pair => gap_of(pair, query, entry.list, hit.shift) >= 0.0)
+      and hit.is_measured(distances, query, @entries)
   }
 
   proved require every later in 0..hits.size {
@@ -101,8 +118,9 @@ fn Library.rank(self, edit hits: List<Hit>, query: PeakList) {
 
   claim are_ranked(hits, query, @entries) and is_permutation(hits, old hits)
 
-  hits.sort_by(hit => {
-    distance = total_distance(query, @entries[hit.index].list, hit.pairs, hit.shift)
-    (-hit.score, hit.shift.value().abs(), distance, hit.index)
+  hits.sort_with((a, b) => {
+    if a.score != b.score { return a.score > b.score }
+    (a.shift.value().abs(), distances[a.index], a.index)
+      < (b.shift.value().abs(), distances[b.index], b.index)
   })
 }

@@ -51,7 +51,9 @@ pub fn best_pairing(
 
   // best[n] is the best chain between the query's peaks so far and the entry's first n. The list
   // stops at the last peak that any has reached, since the chains beyond would all be the same.
-  var best: List<Chain> = [Chain {}]
+  var best = List<Chain>()
+  best.reserve(entry.peaks.size + 1)
+  best.push(Chain {})
   var links = List<Link>(), window = Window { start: 0, end: 0 }
   for i, peak in query.peaks {
     invariant 0 < best.size <= entry.peaks.size + 1 and are_linked_in_order(links)

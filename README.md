@@ -76,6 +76,7 @@ With these defaults, a peak that no entry can pair, such as mains hum or a solve
 - An unknown peak still counts in the total that `min_share` is a fraction of, so a huge one calls for a lower `min_share`.
 - Chance matches call for a higher `min_coverage`. They're likelier the more crowded the query is.
 - Components whose weak peaks weren't detected call for a lower `min_coverage`.
+- A strong stray line that an entry can reach within `max_shift` [can hide that entry](#when-a-stronger-line-hides-a-component).
 
 ## `fit` or `explain`?
 
@@ -113,6 +114,7 @@ Both lists leave out a paired peak's difference if it's at most a billionth of t
 What's said above of thresholds and unknown peaks holds for a fit too. It has limits of its own:
 - Noise lets in small false components, which calls for a higher `min_share`.
 - A wrong first hit gives a wrong shift, at which the true components may not pair at all. A high `misfit` is a sign of that. [Give the shift](#giving-a-shift) if you know it, or else keep `max_shift` as narrow as you can.
+- A component whose line is within tolerance of a stronger one [can be lost](#when-a-stronger-line-hides-a-component).
 - If one mixture of entries predicts just what another does, no measurement can tell them apart. You get one of them, the same on every run.
 
 ## Giving a shift
@@ -133,6 +135,18 @@ for found in known.components { Console.print("{found.amount.to_fixed(2)} x {fou
 The fit doesn't search for a shift or refine yours, and reports yours even if there are no components. A shift of 0 says that you know there's none, which is different from leaving it out.
 
 **Set a `max_shift` that covers your shift,** and is of the same kind, absolute or relative. Otherwise the call fails with `bad_shift`. Only a shift of 0, of either kind, needs no `max_shift`. A wider one changes neither the answer nor the time of a fit at a given shift.
+
+## When a stronger line hides a component
+
+The peaks alone can't say which of two lines is an entry's, so it takes the one that agrees best, which is usually the stronger. That can lose a component in two ways, and neither makes the call fail. Both examples have a tolerance of 0.2.
+
+**`fit` can lose a component whose line is within tolerance of a stronger one.** Each candidate is paired with the whole query, so it takes the stronger line, which another entry already explains. Say that A is (10, 1), (20, 1), and B is (10.15, 1). The query (10, 10), (10.15, 3), (20, 10) is exactly 10 x A and 3 x B, but its fit has only A.
+- **How it shows:** an `unexplained` peak, here (10.15, 3), is right beside a stronger peak that a component pairs.
+- **What to do:** narrow the tolerance to less than the gap between the lines, if your peaks' wobble allows. Here 0.1 finds both. Or use `explain`, which subtracts A before it pairs B. Giving the shift doesn't help.
+
+**A strong stray line within `max_shift` can hide a complete match,** from both `explain` and `fit`. A search gives each entry the one shift that agrees best, and only then is `min_coverage` applied. Say that C is (10, 1), (20, 1), the query is (10, 1), (11, 2.1), (20, 1), and `max_shift` is 2. C agrees better with the one line at 11 than with its own two. At that shift only half of it is paired, so there are no components.
+- **How it shows:** the entry's peaks are `unexplained`, along with a stronger one nearby, and a fit's `misfit` is high. In a `search`, the entry's hit has few pairs, at a shift that you didn't expect. Here it has one pair, at a shift of 1.
+- **What to do:** narrow `max_shift` until it and the tolerance together can't reach the stray line. Here 0.5 finds C. Or [give `fit` the shift](#giving-a-shift), here 0.
 
 ## Speed
 

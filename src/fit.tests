@@ -329,3 +329,35 @@ test "a shift of 0 of either kind is within any max_shift, and is reported as it
   expect fit.summary() == "5 x A + 1 x B; unexplained []; missing []; misfit 0"
   expect fit.shift == shift and fit.components.all(found => found.shift == shift)
 }
+
+fn Mixture.amounts(self) -> List<(F64, Text)> {
+  @components.map(found => (found.amount, found.label))
+}
+
+test "a fit loses a line beside a stronger one, which explain or a narrower tolerance finds" {
+  library = lettered([[(10.0, 1.0), (20.0, 1.0)], [(10.15, 1.0)]])
+  query = PeakList.of([(10.0, 10.0), (10.15, 3.0), (20.0, 10.0)])
+  (wide, narrow) = (Matching.new(:absolute(0.2)), Matching.new(:absolute(0.1)))
+  fit = library.fit(query, wide)
+  expect fit.summary() == "10 x A; unexplained [(10.15, 3)]; missing []; misfit 0.2075"
+  expect library.fit(query, wide, shift: :absolute(0.0)) == fit
+  expect library.explain(query, wide).amounts() == [(10.0, "A"), (3.0, "B")]
+  expect library.fit(query, narrow).summary()
+    == "10 x A + 3 x B; unexplained []; missing []; misfit 0"
+}
+
+test "a strong stray line hides a match, which a narrower max_shift or a given shift finds" {
+  library = lettered([[(10.0, 1.0), (20.0, 1.0)]])
+  query = PeakList.of([(10.0, 1.0), (11.0, 2.1), (20.0, 1.0)])
+  wide = Matching.new(:absolute(0.2), max_shift: :absolute(2.0))
+  expect library.search(query, wide).map(hit => (hit.shift.value(), hit.pairs.size)) == [(1.0, 1)]
+  expect library.explain(query, wide) == Mixture { components: [], unexplained: query.peaks }
+  expect library.fit(query, wide).summary()
+    == "; unexplained [(10, 1), (11, 2.1), (20, 1)]; missing []; misfit 1"
+
+  narrow = Matching.new(:absolute(0.2), max_shift: :absolute(0.5))
+  expect library.explain(query, narrow).amounts() == [(1.0, "A")]
+  for fit in [library.fit(query, narrow), library.fit(query, wide, shift: :absolute(0.0))] {
+    expect fit.summary() == "1 x A; unexplained [(11, 2.1)]; missing []; misfit 0.8295"
+  }
+}

@@ -1,7 +1,7 @@
 # Notes
 
 ## Open questions
-- Should a shift that I give to `fit` be free of `max_shift`? The ticket refuses only one that isn't finite, but it doesn't lift rule 2, which outranks it. So for now a shift beyond `max_shift` fails with `bad_shift`, as does one of the other kind, unless it's 0. With the default `max_shift`, only 0 can be given.
+- Should only the closest of two candidates count, if they differ just in where their unpaired peaks are? For now both do, since they predict at different positions. With a tolerance of 0.2, the entries (10.15, 2), (30.15, 1) and (10, 2), (30, 1) each get half of the query (10, 5).
 
 ## Rules that must always hold
 1. In one comparison, no peak is paired twice, and pairs never cross.
@@ -38,6 +38,7 @@
 - Long, crowded lists may take seconds to compare, as README.md says under Speed.
 
 ## Other rules of a fit
+- A shift that I give is bound by `max_shift` and its kind, unless it's 0. So with the default `max_shift`, only 0 can be given.
 - Two candidates predict at the same peaks if they pair the same peaks of the query, and their unpaired peaks are at exactly the same shifted positions. Labels don't matter.
 - Their strengths are the same, apart from one factor, if each is to one part in 1e13, since most factors round them. A peak under 1e-280 of its entry's strongest isn't compared, since a factor can round it away.
 - Shares within one part in 1e11 of each other tie, and are reported as equal, so that rounding doesn't decide which comes first or is dropped.

@@ -37,6 +37,7 @@ spec fn Hit.reports(self, found: Comparison) -> Bool {
   @score == found.score and identical(@shift, found.shift) and @pairs == found.pairs
 }
 
+// The hit's entry has its true distance in the list, and neither part of that is a NaN.
 spec fn Hit.is_measured(
   self,
   distances: [TotalDistance],

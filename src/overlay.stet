@@ -68,8 +68,8 @@ fn sites_of(query: PeakList, layers: [Layer], shift: Distance) -> List<Site> {
   sites + unpaired.values()
 }
 
-// Returns the layers' indexes, without any that predicts the same as an earlier one of them, apart
-// from one factor.
+// Returns the indexes of the layers to keep. Of those that predict the same, apart from one factor,
+// that's only the first.
 pub fn distinct_layers(query: PeakList, layers: [Layer], shift: Distance) -> List<Size> {
   shapes = shapes_of(sites_of(query, layers, shift), layers.size)
   var distinct = List<Size>()

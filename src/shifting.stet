@@ -56,7 +56,7 @@ pub fn best_shifted_pairing(
 
     // Their own bounds usually rule out all but a few spans, but not where peaks compete for
     // partners. Then it pays to find the winner's merit first, and try only spans that could have
-    // it.
+    // it. If several do, as mirror shifts may, the queue's order still decides between them.
     if tries_left == 0 {
       goal = greatest_merit(query, entry, tolerance, limit, spans, merit)
     }

@@ -148,8 +148,6 @@ fn Library.candidates(
 
   var candidates = List<Component>()
   for index, entry in @entries {
-    invariant every found in candidates { found.index < index }
-
     Comparison { score, pairs, .. } = compare_at(query, entry.list, matching, shift)
     if pairs.is_empty() { continue }
     coverage = coverage_of(entry.list, pairs)

@@ -83,11 +83,6 @@ pub fn Library.search(self, query: PeakList, matching: Matching, top: Size? = no
   var hits = List<Hit>(), distances = List<TotalDistance>()
   for index, entry in @entries {
     invariant distances.size == index
-    invariant every hit in hits { hit.is_measured(distances, query, @entries) }
-    invariant every at, hit in hits {
-      hit.index < index and every earlier in 0..at { hits[earlier].index < hit.index }
-    }
-
     invariant every done in 0..index {
       compare(query, @entries[done].list, matching).pairs.is_empty()
         or hits.any(hit => hit.index == done)

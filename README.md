@@ -138,7 +138,7 @@ The fit doesn't search for a shift or refine yours, and reports yours even if th
 
 ## When a stronger line hides a component
 
-The peaks alone can't say which of two lines is an entry's, so it takes the one that agrees best, which is usually the stronger. That can lose a component in two ways, and neither makes the call fail. Both examples have a tolerance of 0.2.
+The peaks alone can't say which of two lines is an entry's, so the entry takes the one that agrees best, which is usually the stronger. That can lose a component in two ways, and neither makes the call fail. Both examples have a tolerance of 0.2.
 
 **`fit` can lose a component whose line is within tolerance of a stronger one.** Each candidate is paired with the whole query, so it takes the stronger line, which another entry already explains. Say that A is (10, 1), (20, 1), and B is (10.15, 1). The query (10, 10), (10.15, 3), (20, 10) is exactly 10 x A and 3 x B, but its fit has only A.
 - **How it shows:** an `unexplained` peak, here (10.15, 3), is right beside a stronger peak that a component pairs.

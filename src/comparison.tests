@@ -1,4 +1,5 @@
-import ./model { Scale, Sketch, Width, best_score, drawn, plain_score, rounding }
+import ./generators { Scale, Sketch, Width, drawn }
+import ./model { best_score, plain_score, rounding }
 
 test "a tolerance that isn't a length is refused" {
   bad = each(-0.1, F64.nan(), F64.infinity())

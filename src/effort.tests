@@ -1,10 +1,11 @@
 // Limits the work of a comparison by counting its pairings, which doesn't depend on the machine.
 import random
 import ./comparison { Matching, compare }
-import ./model { Width, shifted }
+import ./distance { Distance }
+import ./generators { Width }
+import ./model { shifted }
 import ./pairing { best_pairing }
 import ./peak_list { PeakList }
-import ./distance { Distance }
 
 // About one peak for each unit of position.
 fn dense_list(seed: u32, size: Size) -> PeakList {

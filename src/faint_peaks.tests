@@ -1,7 +1,7 @@
 // Fits entries that have vanishingly faint peaks, as the tails of computed bands are.
 import ./comparison { Matching }
+import ./generators { Draws }
 import ./library { Fit, Library }
-import ./model { Draws }
 import ./peak_list { PeakList }
 
 // The entries' peaks under the cutoff are left out.

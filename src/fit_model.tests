@@ -1,17 +1,15 @@
-// A slow model of `fit`, written from the ticket. It tries every subset of the candidates, and
-// follows every way to settle a tie between amounts. Its pairs and hits come from `compare` and
-// `search`, which have models of their own.
+// A slow model of `fit`, written from README.md and NOTES.md. It tries every subset of the
+// candidates, and follows every way to settle a tie between amounts. Its pairs and hits come from
+// `compare` and `search`, which have models of their own.
 import random
 import ./comparison { Matching, compare }
 import ./distance { Distance }
+import ./generators {
+  Blend, Sketch, Width, anything, blend, delicate_strength, drawn, drawn_thresholds, library_of,
+  partly_vanishing, whole_strength,
+}
 import ./library { Component, Fit, Library, Thresholds }
-import ./mixture_model {
-  Blend, anything, blend, delicate_strength, drawn_thresholds, is_good, partly_vanishing,
-  whole_strength,
-}
-import ./model {
-  Sketch, Width, drawn, length, library_of, moved, plain_distance, plain_score, rounding, shifted,
-}
+import ./model { is_good, length, moved, plain_distance, plain_score, rounding, shifted }
 import ./pairing { Pair }
 import ./peak_list { Peak, PeakList }
 

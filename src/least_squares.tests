@@ -1,5 +1,5 @@
 import random { Rng }
-import ./mixture_model { partly_vanishing }
+import ./generators { partly_vanishing }
 
 // Each column has one unknown's factors.
 fn solver_for(columns: [List<F64>], targets: [F64]) -> Solver {

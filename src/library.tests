@@ -1,5 +1,5 @@
-import ./mixture_model { standing }
-import ./model { Scale, Sketch, Width, best_score, drawn, library_of, rounding }
+import ./generators { Scale, Sketch, Width, drawn, library_of }
+import ./model { best_score, rounding, standing }
 
 fn lamps() -> Library {
   var library = Library.new()

@@ -1,8 +1,9 @@
-import ./mixture_model {
-  Blend, anything, blend, candidate, delicate_strength, drawn_thresholds, is_good, standing,
-  subtracted, whole_strength,
+import ./generators {
+  Blend, Scale, Sketch, Width, anything, blend, delicate_strength, drawn, drawn_thresholds,
+  library_of, whole_strength,
 }
-import ./model { Scale, Sketch, Width, drawn, is_close, library_of, moved, rounding }
+import ./mixture_model { candidate, subtracted }
+import ./model { is_close, is_good, moved, rounding, standing }
 
 // The first two share the peak at 30.
 fn faults() -> Library {

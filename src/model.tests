@@ -1,28 +1,11 @@
-// Small generated inputs, and a slow model of pairing that tries every possibility. The model is
-// written from the spec, and calls none of the code that it checks.
+// Slow models of pairing, ranking and good matches, written from README.md and NOTES.md. None calls
+// the code that it checks.
+import ./comparison { Matching, compare }
 import ./distance { Distance }
-import ./library { Library }
+import ./generators { Sketch, Width, drawn }
+import ./library { Component, Library, Thresholds }
 import ./pairing { Pair }
 import ./peak_list { PeakList }
-
-// With so few values, peaks often crowd, coincide and tie.
-pub type Place = Int where -4 <= it <= 12
-pub type Height = Int where 0 <= it <= 5
-pub type Sketch = List<(Place, Height)> where it.size <= 6
-pub type Steps = Int where 0 <= it <= 12
-pub data Width { is_relative: Bool, steps: Steps }
-
-pub fn drawn(sketch: [(Place, Height)], scale: F64 = 1.0) -> PeakList {
-  PeakList.of(sketch.map(((place, height)) => (F64(place), F64(height) * scale)))
-}
-
-pub fn Width.distance(self) -> Distance {
-  if @is_relative { :relative(F64(@steps) / 8.0) } else { :absolute(F64(@steps) / 2.0) }
-}
-
-pub fn Width.shift_limit(self) -> Distance {
-  if @is_relative { :relative(F64(@steps) / 16.0) } else { :absolute(F64(@steps) / 2.0) }
-}
 
 pub fn moved(position: F64, shift: Distance) -> F64 {
   match shift {
@@ -133,24 +116,24 @@ const nudge = 1e-12
 // How far a short list's score may be from the exact cosine, since weights are rounded to 2^-30.
 pub const rounding = 3e-9
 
-// A factor for strengths, from anywhere in a float's range.
-pub type Exponent = Int where -300 <= it <= 300
-pub data Scale { digits: u16, exponent: Exponent }
-
-pub fn Scale.factor(self) -> F64 { F64.from_decimal(Int(@digits) + 1, @exponent) }
-
-// Park and Miller's generator of numbers from 0 to 1, which is easy to repeat in any language.
-pub data Draws { state: Int }
-
-pub fn Draws.next(edit self) -> F64 {
-  @state = 48_271 * @state % 2_147_483_647
-  F64(@state) / 2_147_483_647.0
+// The entry with the least of these ranks first. Pairings can tie, so this takes its pairs from
+// `compare`, which is checked against the models above.
+pub fn standing(
+  library: Library,
+  index: Size,
+  query: PeakList,
+  matching: Matching,
+) -> (F64, F64, F64, Size) {
+  entry = library.entries[index].list
+  found = compare(query, entry, matching)
+  distance = plain_distance(query, entry, found.pairs, found.shift)
+  (-found.score, found.shift.value().abs(), distance, index)
 }
 
-pub fn library_of(sketches: [Sketch]) -> Library {
-  var library = Library.new()
-  for index, sketch in sketches { library.add("entry {index}", drawn(sketch)) }
-  library
+pub fn is_good(found: Component, thresholds: Thresholds) -> Bool {
+  found.score >= thresholds.min_score * 0.999_999
+    and found.coverage >= thresholds.min_coverage * 0.999_999
+    and found.share >= thresholds.min_share * 0.999_999
 }
 
 test "the model for long lists agrees with trying every pairing" (

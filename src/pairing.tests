@@ -1,4 +1,5 @@
-import ./model { Sketch, Width, all_pairings, drawn }
+import ./generators { Sketch, Width, drawn }
+import ./model { all_pairings }
 
 fn paired(query: [(F64, F64)], entry: [(F64, F64)], width: F64) -> List<(Int, Int)> {
   pairing = best_pairing(PeakList.of(query), PeakList.of(entry), :absolute(width), :absolute(0.0))

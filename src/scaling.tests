@@ -1,11 +1,12 @@
 // Scales queries in which rounding matters: they have faint peaks beside strong ones, and strengths
 // that nearly tie.
 import ./comparison { Matching, compare }
-import ./library { CantExplain, Library }
-import ./mixture_model {
-  Blend, anything, blend, delicate_strength, drawn_thresholds, subtracted, whole_strength,
+import ./generators {
+  Blend, Scale, Width, anything, blend, delicate_strength, drawn_thresholds, whole_strength,
 }
-import ./model { Scale, Width, plain_score, rounding, tabled_score }
+import ./library { CantExplain, Library }
+import ./mixture_model { subtracted }
+import ./model { plain_score, rounding, tabled_score }
 import ./peak_list { PeakList, greatest_strength }
 
 // From 1e-250 to 1e255, so that the faintest peaks keep all their digits.

@@ -1,8 +1,9 @@
 import random
 import ./comparison { Matching, compare }
+import ./generators { Sketch, Steps, Width, drawn }
 import ./model {
-  Sketch, Steps, Width, all_pairings, best_score, drawn, is_close, moved, plain_score, rounding,
-  shifted, tabled_score, telling_shifts,
+  all_pairings, best_score, is_close, length, moved, plain_score, rounding, shifted, tabled_score,
+  telling_shifts,
 }
 import ./peak_list { Peak }
 

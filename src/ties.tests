@@ -1,9 +1,9 @@
 // Searches and mixtures in which several entries agree equally well with the query.
 import random { Rng }
 import ./comparison { Matching }
+import ./generators { Width, anything }
 import ./library { Component, Library }
-import ./mixture_model { anything, standing }
-import ./model { Width }
+import ./model { standing }
 import ./peak_list { Peak, PeakList }
 
 fn library_with(entries: [List<(F64, F64)>]) -> Library {

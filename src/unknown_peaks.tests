@@ -1,9 +1,10 @@
 // Explains queries that have a strong peak which no entry has, such as mains hum or a solvent line.
 import random { Rng }
 import ./comparison { Matching }
+import ./generators { Blend, Place, Width, blend, delicate_strength, whole_strength }
 import ./library { Component, Library, Mixture, Thresholds }
-import ./mixture_model { Blend, blend, delicate_strength, subtracted, whole_strength }
-import ./model { Place, Width, length, rounding }
+import ./mixture_model { subtracted }
+import ./model { length, rounding }
 import ./pairing { Pair }
 import ./peak_list { Peak, PeakList }
 

@@ -1,18 +1,6 @@
 // Fits entries that have vanishingly faint peaks, as the tails of computed bands are.
-import ./comparison { Matching }
 import ./generators { Draws }
-import ./library { Fit, Library }
-import ./peak_list { PeakList }
-
-// The entries' peaks under the cutoff are left out.
-fn fit_of(entries: [List<(F64, F64)>], query: [(F64, F64)], cutoff: F64 = 0.0) -> Fit {
-  var library = Library.new()
-  for entry in entries {
-    library.add("entry", PeakList.of(entry.filter(peak => peak.1 >= cutoff)))
-  }
-
-  library.fit(PeakList.of(query), Matching.new(:absolute(0.2)))
-}
+import ./samples { Peaks, amounts, fit_of }
 
 test "an entry's faint peaks pair, and change no amount" {
   faint = each(5e-324, 1e-320, 1e-300, 0.0)
@@ -23,14 +11,13 @@ test "an entry's faint peaks pair, and change no amount" {
     ],
     [(10.0, 1.0), (20.0, 1.0), (30.0, 10.0), (40.0, 7.0)],
   )
-  expect fit.components.map(found => (found.index, found.amount.round_to(12)))
-    == [(1, 3.0), (0, 7.0)]
+  expect amounts(fit.components, places: 12) == [(1, 3.0), (0, 7.0)]
   expect fit.misfit.round_to(4) == 0.3987
   expect fit.components[1].pairs.size == if faint > 0.0 { 3 } else { 1 }
 }
 
 // Bell-shaped bands on one grid, and a query that has one of each, and a little noise.
-data Bands { entries: List<List<(F64, F64)>>, query: List<(F64, F64)> }
+data Bands { entries: List<Peaks>, query: Peaks }
 
 fn drawn_bands(take draws: Draws, count: Size) -> Bands {
   size = 10 * count
@@ -49,7 +36,8 @@ fn drawn_bands(take draws: Draws, count: Size) -> Bands {
 }
 
 fn Bands.expect_same_without_tails(self) {
-  (whole, trimmed) = (fit_of(@entries, @query), fit_of(@entries, @query, cutoff: 1e-30))
+  whole = fit_of(@entries, @query)
+  trimmed = fit_of(@entries.map(entry => entry.filter(peak => peak.1 >= 1e-30)), @query)
   expect whole.components.map(found => found.index) == trimmed.components.map(found => found.index)
   for at, found in whole.components {
     expect found.amount.is_near(trimmed.components[at].amount, 1e-9)

@@ -1,23 +1,7 @@
 import random
+import ./samples { Peaks, amounts, bearing, fit_of, library_of, misalignment, unbalance }
 
-const unbalance: List<(F64, F64)> = [(25.0, 1.0)]
-const misalignment: List<(F64, F64)> = [(25.0, 0.6), (50.0, 1.0), (75.0, 0.4)]
-const both_faults: List<(F64, F64)> = [(25.0, 5.6), (50.0, 1.0), (75.0, 0.4)]
-
-// The entries are labeled A, B, C and so on.
-fn lettered(entries: [List<(F64, F64)>]) -> Library {
-  var library = Library.new()
-  for at, entry in entries { library.add("ABCDEF"[at..at + 1], PeakList.of(entry)) }
-  library
-}
-
-fn fit_of(
-  entries: [List<(F64, F64)>],
-  query: [(F64, F64)],
-  thresholds: Thresholds = Thresholds {},
-) -> Fit {
-  lettered(entries).fit(PeakList.of(query), Matching.new(:absolute(0.2)), thresholds)
-}
+const both_faults: Peaks = [(25.0, 5.6), (50.0, 1.0), (75.0, 0.4)]
 
 // To four places, with amounts and strengths in this unit.
 fn Fit.summary(self, unit: F64 = 1.0) -> Text {
@@ -57,7 +41,7 @@ test "a fit with room for no components leaves the whole query" {
 }
 
 test "a fit isn't misled by an entry that resembles the whole mixture" {
-  library = lettered([
+  library = library_of([
     [(10.0, 1.0), (20.0, 1.0)],
     [(30.0, 1.0), (40.0, 1.0)],
     [(10.0, 1.0), (20.0, 1.0), (30.0, 1.0), (55.0, 0.3)],
@@ -71,7 +55,7 @@ test "a fit isn't misled by an entry that resembles the whole mixture" {
 }
 
 test "an unpaired peak lowers the amount and is missing, and a repeated entry changes nothing" {
-  entry: List<(F64, F64)> = [(10.0, 2.0), (20.0, 2.0), (30.0, 1.0)]
+  entry: Peaks = [(10.0, 2.0), (20.0, 2.0), (30.0, 1.0)]
   fit = fit_of(List.filled(each(1, 2), entry), [(10.0, 6.0), (20.0, 3.0)])
   expect fit.summary() == "2 x A; unexplained [(10, 2)]; missing [(20, 1), (30, 2)]; misfit 0.4472"
   expect fit.components.map(found => (found.index, found.coverage)) == [(0, 0.8)]
@@ -93,7 +77,7 @@ test "no amount goes below 0" {
 }
 
 test "a fit leaves out an entry that needs a shift of its own" {
-  library = lettered([misalignment, [(89.6, 1.0), (179.2, 0.7), (268.8, 0.4)], [(400.0, 1.0)]])
+  library = library_of([misalignment, bearing, [(400.0, 1.0)]])
   query = PeakList.of([
     (25.5, 1.2),
     (51.0, 2.0),
@@ -112,8 +96,11 @@ test "a fit leaves out an entry that needs a shift of its own" {
 }
 
 test "the shift is that of the first hit that meets the thresholds" {
-  library =
-    lettered([[(10.0, 1.0), (500.0, 1.0)], [(30.0, 2.0), (60.0, 1.0)], [(40.0, 2.0), (60.0, 1.0)]])
+  library = library_of([
+    [(10.0, 1.0), (500.0, 1.0)],
+    [(30.0, 2.0), (60.0, 1.0)],
+    [(40.0, 2.0), (60.0, 1.0)],
+  ])
   query = PeakList.of([(11.0, 20.0), (29.5, 10.5), (39.5, 4.5)])
   matching = Matching.new(:absolute(0.2), max_shift: :absolute(2.0))
   expect library.search(query, matching)[0].label == "A"
@@ -126,7 +113,7 @@ test "the shift is that of the first hit that meets the thresholds" {
 }
 
 test "with no good hit there are no components, even if an entry would do with no shift" {
-  library = lettered([[(10.0, 1.0), (20.0, 1.0)]])
+  library = library_of([[(10.0, 1.0), (20.0, 1.0)]])
   query = PeakList.of([(10.0, 1.0), (11.0, 9.0), (20.0, 1.0)])
   expect library.fit(query, Matching.new(:absolute(0.2))).labels() == "A"
   fit = library.fit(query, Matching.new(:absolute(0.2), max_shift: :relative(0.2)))
@@ -143,7 +130,7 @@ test "a query with no strength has a misfit of 0, and one with no library has 1"
 
 test "at every scale, equal shares are in the library's order, and the last is dropped" {
   unit = F64(each(1..50)) / 7.0
-  entries: List<List<(F64, F64)>> = [
+  entries: List<Peaks> = [
     [(30.0, 3.0), (40.0, 0.7)],
     [(10.0, 3.0), (40.0, 0.7)],
     [(20.0, 3.0), (40.0, 0.7)],
@@ -155,11 +142,7 @@ test "at every scale, equal shares are in the library's order, and the last is d
 }
 
 test "a candidate that was at 0 can be a component once another is dropped" {
-  entries: List<List<(F64, F64)>> = [
-    [(10.0, 1.0)],
-    [(20.0, 1.0)],
-    [(10.0, 1.0), (20.0, 1.0), (30.0, 0.1)],
-  ]
+  entries: List<Peaks> = [[(10.0, 1.0)], [(20.0, 1.0)], [(10.0, 1.0), (20.0, 1.0), (30.0, 0.1)]]
   query = [(10.0, 1.0), (20.0, 1.0)]
   expect fit_of(entries, query).labels() == "AB"
   expect fit_of(entries, query, Thresholds { max_components: 1 }).labels() == "C"
@@ -210,7 +193,7 @@ test "a missing strength that no float holds is infinite" {
 
 test "a missing position that no float holds is infinite" {
   sign = each(1.0, -1.0)
-  library = lettered([[(100.0, 2.0), (sign * 1.7e308, 1.0)]])
+  library = library_of([[(100.0, 2.0), (sign * 1.7e308, 1.0)]])
   matching = Matching.new(:absolute(0.2), max_shift: :relative(0.5))
   fit = library.fit(PeakList.of([(125.0, 5.0)]), matching)
   expect in_units(fit.missing, 1.0) == [(sign * F64.infinity(), 2.0)]
@@ -219,8 +202,8 @@ test "a missing position that no float holds is infinite" {
 // Twelve entries each have most of the same thirty peaks.
 test "a noiseless mixture of three related spectra is recovered, beside any hum" (seed: u32) {
   var rng = random.new(seed), library = Library.new(), totals = List.filled(30, 0.0)
-  amounts = List.filled_by(12, index => if index % 4 == 1 { 1.0 + rng.float() } else { 0.0 })
-  for amount in amounts {
+  recipe = List.filled_by(12, index => if index % 4 == 1 { 1.0 + rng.float() } else { 0.0 })
+  for amount in recipe {
     strengths = List.filled_by(30, _ => if rng.chance(0.8) { 0.2 + rng.float() } else { 0.0 })
     for at, strength in strengths { totals[at] += amount * strength }
     library.add("relative", PeakList.of(List.filled_by(30, at => (F64(10 * at), strengths[at]))))
@@ -231,13 +214,13 @@ test "a noiseless mixture of three related spectra is recovered, beside any hum"
   for (hum, min_share) in [(0.0, 0.01), (0.0, 0.0), (100.0, 0.01), (1e30, 0.0)] {
     fit = library.fit(PeakList.of(peaks + [(-50.0, hum)]), matching, Thresholds { min_share })
     expect fit.shift.value().is_near(1.5, 1e-12) and fit.components.size == 3
-    expect fit.components.all(found => found.amount.is_near(amounts[found.index], 1e-13))
+    expect fit.components.all(found => found.amount.is_near(recipe[found.index], 1e-13))
     expect fit.missing.is_empty() and fit.unexplained.size == Int(hum > 0.0)
   }
 }
 
 // Two faults at a shift of 2%, and a neighboring machine's line that looks like unbalance at -3%.
-const beside_neighbor: List<(F64, F64)> = [
+const beside_neighbor: Peaks = [
   (24.25, 5.0),
   (25.5, 1.2),
   (51.0, 2.0),
@@ -248,7 +231,7 @@ const beside_neighbor: List<(F64, F64)> = [
 ]
 
 fn pump_fit(shift: Distance?, thresholds: Thresholds = Thresholds {}) -> Fit {
-  library = lettered([unbalance, misalignment, [(89.6, 1.0), (179.2, 0.7), (268.8, 0.4)]])
+  library = library_of([unbalance, misalignment, bearing])
   matching = Matching.new(:relative(0.003), max_shift: :relative(0.05))
   library.fit(PeakList.of(beside_neighbor), matching, thresholds, shift)
 }
@@ -303,7 +286,7 @@ test "a refused shift's message says what's wanted" {
 }
 
 test "a given shift may be negative, and moves the unpaired peaks that are missing" {
-  library = lettered([[(10.0, 2.0), (20.0, 2.0), (30.0, 1.0)]])
+  library = library_of([[(10.0, 2.0), (20.0, 2.0), (30.0, 1.0)]])
   matching = Matching.new(:absolute(0.2), max_shift: :absolute(2.0))
   fit = library.fit(PeakList.of([(9.5, 6.0), (19.5, 3.0)]), matching, shift: :absolute(-0.4))
   expect fit.summary()
@@ -312,7 +295,7 @@ test "a given shift may be negative, and moves the unpaired peaks that are missi
 }
 
 test "a given shift of 0 finds an entry that no hit of a search would" {
-  library = lettered([[(10.0, 1.0), (20.0, 1.0)]])
+  library = library_of([[(10.0, 1.0), (20.0, 1.0)]])
   query = PeakList.of([(10.0, 1.0), (11.0, 10.0), (20.0, 1.0)])
   matching = Matching.new(:absolute(0.2), max_shift: :absolute(2.0))
   expect library.fit(query, matching).components.is_empty()
@@ -324,30 +307,26 @@ test "a given shift of 0 finds an entry that no hit of a search would" {
 test "a shift of 0 of either kind is within any max_shift, and is reported as it was given" {
   limit = each(Distance.absolute(0.0), Distance.absolute(2.0), Distance.relative(0.05))
   shift = each(Distance.absolute(0.0), Distance.relative(0.0), Distance.relative(-0.0))
-  library = lettered([unbalance, misalignment])
+  library = library_of([unbalance, misalignment])
   fit = library.fit(PeakList.of(both_faults), Matching.new(:absolute(0.2), limit), shift: shift)
   expect fit.summary() == "5 x A + 1 x B; unexplained []; missing []; misfit 0"
   expect fit.shift == shift and fit.components.all(found => found.shift == shift)
 }
 
-fn Mixture.amounts(self) -> List<(F64, Text)> {
-  @components.map(found => (found.amount, found.label))
-}
-
 test "a fit loses a line beside a stronger one, which explain or a narrower tolerance finds" {
-  library = lettered([[(10.0, 1.0), (20.0, 1.0)], [(10.15, 1.0)]])
+  library = library_of([[(10.0, 1.0), (20.0, 1.0)], [(10.15, 1.0)]])
   query = PeakList.of([(10.0, 10.0), (10.15, 3.0), (20.0, 10.0)])
   (wide, narrow) = (Matching.new(:absolute(0.2)), Matching.new(:absolute(0.1)))
   fit = library.fit(query, wide)
   expect fit.summary() == "10 x A; unexplained [(10.15, 3)]; missing []; misfit 0.2075"
   expect library.fit(query, wide, shift: :absolute(0.0)) == fit
-  expect library.explain(query, wide).amounts() == [(10.0, "A"), (3.0, "B")]
+  expect amounts(library.explain(query, wide).components) == [(0, 10.0), (1, 3.0)]
   expect library.fit(query, narrow).summary()
     == "10 x A + 3 x B; unexplained []; missing []; misfit 0"
 }
 
 test "a strong stray line hides a match, which a narrower max_shift or a given shift finds" {
-  library = lettered([[(10.0, 1.0), (20.0, 1.0)]])
+  library = library_of([[(10.0, 1.0), (20.0, 1.0)]])
   query = PeakList.of([(10.0, 1.0), (11.0, 2.1), (20.0, 1.0)])
   wide = Matching.new(:absolute(0.2), max_shift: :absolute(2.0))
   expect library.search(query, wide).map(hit => (hit.shift.value(), hit.pairs.size)) == [(1.0, 1)]
@@ -356,7 +335,7 @@ test "a strong stray line hides a match, which a narrower max_shift or a given s
     == "; unexplained [(10, 1), (11, 2.1), (20, 1)]; missing []; misfit 1"
 
   narrow = Matching.new(:absolute(0.2), max_shift: :absolute(0.5))
-  expect library.explain(query, narrow).amounts() == [(1.0, "A")]
+  expect amounts(library.explain(query, narrow).components) == [(0, 1.0)]
   for fit in [library.fit(query, narrow), library.fit(query, wide, shift: :absolute(0.0))] {
     expect fit.summary() == "1 x A; unexplained [(11, 2.1)]; missing []; misfit 0.8295"
   }

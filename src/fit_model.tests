@@ -5,11 +5,11 @@ import random
 import ./comparison { Matching, compare }
 import ./distance { Distance }
 import ./generators {
-  Blend, Sketch, Width, anything, blend, delicate_strength, drawn, drawn_thresholds, library_of,
+  Blend, Sketch, Width, anything, blend, delicate_strength, drawn, drawn_library, drawn_thresholds,
   partly_vanishing, whole_strength,
 }
 import ./library { Component, Fit, Library, Thresholds }
-import ./model { is_good, length, moved, plain_distance, plain_score, rounding, shifted }
+import ./model { is_good, is_same_match, length, moved, plain_distance, plain_score, shifted }
 import ./pairing { Pair }
 import ./peak_list { Peak, PeakList }
 
@@ -156,16 +156,6 @@ fn Blend.outcomes(self, candidates: [Component], thresholds: Thresholds) -> List
   outcomes
 }
 
-fn are_alike(ours: [Component], theirs: [Component]) -> Bool {
-  ours.size == theirs.size
-    and List.filled_by(ours.size, at => (ours[at], theirs[at])).all(((a, b)) => {
-      (a.index, a.label, a.shift, a.pairs) == (b.index, b.label, b.shift, b.pairs)
-        and a.amount.is_near(b.amount, 1e-10)
-        and a.score.is_near(b.score, rounding)
-        and a.coverage.is_near(b.coverage, 1e-12)
-    })
-}
-
 fn Blend.expect_as_modeled(self, matching: Matching, thresholds: Thresholds) {
   fit = @library.fit(@query, matching, thresholds)
   @expect_consistent(fit)
@@ -186,7 +176,12 @@ fn Blend.expect_modeled_at(
 ) {
   expect fit.shift == shift
   allowed = @outcomes(@candidates(matching, thresholds, shift), thresholds)
-  expect allowed.any(components => are_alike(fit.components, components))
+  expect allowed.any(expected => {
+    expected.size == fit.components.size and every at, found in fit.components {
+      is_same_match(found, expected[at], amount_margin: 1e-10)
+    }
+  })
+
   expect @library.fit(@query, matching, thresholds, fit.shift) == fit
 }
 
@@ -246,7 +241,7 @@ test "a fit of any small lists agrees with the model" (
   limit: Width,
   seed: u32,
 ) {
-  mixed = Blend { library: library_of(entries + entries.first_items(2)), query: drawn(sketch) }
+  mixed = Blend { library: drawn_library(entries + entries.first_items(2)), query: drawn(sketch) }
   for thresholds in [anything, drawn_thresholds(seed)] {
     mixed.expect_as_modeled(Matching.new(width.distance(), limit.shift_limit()), thresholds)
   }
@@ -280,7 +275,7 @@ test "a fit at any given shift within the limit agrees with the model" (
   Blend { library, query } = blend(seeds.0, whole_strength)
   for mixed in [
     Blend { library, query: shifted(query, shift) },
-    Blend { library: library_of(entries + entries.first_items(2)), query: drawn(sketch) },
+    Blend { library: drawn_library(entries + entries.first_items(2)), query: drawn(sketch) },
   ] {
     for thresholds in [anything, drawn_thresholds(seeds.1)] {
       fit = mixed.library.fit(mixed.query, matching, thresholds, shift)

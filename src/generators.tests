@@ -3,6 +3,7 @@ import random { Rng }
 import ./distance { Distance }
 import ./library { Library, Thresholds }
 import ./peak_list { PeakList }
+import ./samples { Peaks, library_of }
 
 // With so few values, peaks often crowd, coincide and tie.
 pub type Place = Int where -4 <= it <= 12
@@ -12,7 +13,15 @@ pub type Steps = Int where 0 <= it <= 12
 pub data Width { is_relative: Bool, steps: Steps }
 
 pub fn drawn(sketch: [(Place, Height)], scale: F64 = 1.0) -> PeakList {
-  PeakList.of(sketch.map(((place, height)) => (F64(place), F64(height) * scale)))
+  PeakList.of(peaks_of(sketch, scale))
+}
+
+pub fn drawn_library(sketches: [Sketch]) -> Library {
+  library_of(sketches.map(sketch => peaks_of(sketch)))
+}
+
+fn peaks_of(sketch: [(Place, Height)], scale: F64 = 1.0) -> Peaks {
+  sketch.map(((place, height)) => (F64(place), F64(height) * scale))
 }
 
 pub fn Width.distance(self) -> Distance {
@@ -35,12 +44,6 @@ pub data Draws { state: Int }
 pub fn Draws.next(edit self) -> F64 {
   @state = 48_271 * @state % 2_147_483_647
   F64(@state) / 2_147_483_647.0
-}
-
-pub fn library_of(sketches: [Sketch]) -> Library {
-  var library = Library.new()
-  for index, sketch in sketches { library.add("entry {index}", drawn(sketch)) }
-  library
 }
 
 pub data Blend { library: Library, query: PeakList }

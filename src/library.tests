@@ -1,5 +1,6 @@
-import ./generators { Scale, Sketch, Width, drawn, library_of }
+import ./generators { Blend, Scale, Sketch, Width, blend, drawn, drawn_library, whole_strength }
 import ./model { best_score, rounding, standing }
+import ./samples { amounts, label_of }
 
 fn lamps() -> Library {
   var library = Library.new()
@@ -30,18 +31,31 @@ test "entries that differ only in scale tie, and keep their order" {
   expect hits.map(hit => hit.index) == [0, 1, 2, 3]
 }
 
+test "entries that share a label are searched, explained and fitted like any others" (seed: u32) {
+  Blend { library, query } = blend(seed, whole_strength)
+  var relabeled = Library.new()
+  for entry in library.entries { relabeled.add("pump", entry.list) }
+  matching = Matching.new(:absolute(0.2), max_shift: :absolute(1.0))
+  expect relabeled.search(query, matching)
+    == library.search(query, matching).map(hit => Hit { ..hit, label: "pump" })
+  expect amounts(relabeled.explain(query, matching).components)
+    == amounts(library.explain(query, matching).components)
+  expect amounts(relabeled.fit(query, matching).components)
+    == amounts(library.fit(query, matching).components)
+}
+
 test "every entry that can score is ranked by its best score" (
   entries: List<Sketch>,
   sketch: Sketch,
   width: Width,
 ) {
-  (library, matching) = (library_of(entries), Matching.new(width.distance()))
+  (library, matching) = (drawn_library(entries), Matching.new(width.distance()))
   hits = library.search(drawn(sketch), matching)
   for index, entry in entries {
     expected = best_score(drawn(sketch), drawn(entry), width.distance())
     own = hits.filter(hit => hit.index == index)
     expect own.size == Int(expected > 0.0)
-    expect own.all(hit => hit.label == "entry {index}" and hit.score.is_near(expected, rounding))
+    expect own.all(hit => hit.label == label_of(index) and hit.score.is_near(expected, rounding))
   }
 
   expect hits.map(hit => standing(library, hit.index, drawn(sketch), matching)).is_sorted()
@@ -54,7 +68,7 @@ test "scaling a query leaves its ranking unchanged" (
   limit: Width,
   scale: Scale,
 ) {
-  library = library_of(entries)
+  library = drawn_library(entries)
   matching = Matching.new(width.distance(), limit.shift_limit())
   expect library.search(drawn(sketch, scale.factor()), matching)
     == library.search(drawn(sketch), matching)

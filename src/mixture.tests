@@ -1,9 +1,10 @@
 import ./generators {
-  Blend, Scale, Sketch, Width, anything, blend, delicate_strength, drawn, drawn_thresholds,
-  library_of, whole_strength,
+  Blend, Scale, Sketch, Width, anything, blend, delicate_strength, drawn, drawn_library,
+  drawn_thresholds, whole_strength,
 }
 import ./mixture_model { candidate, subtracted }
-import ./model { is_close, is_good, moved, rounding, standing }
+import ./model { is_close, is_good, is_same_match, moved, rounding, standing }
+import ./samples { amounts }
 
 // The first two share the peak at 30.
 fn faults() -> Library {
@@ -26,11 +27,11 @@ fn labels_found(thresholds: Thresholds) -> List<Text> {
 
 test "components that share a peak are recovered, and a stray peak is left" {
   mixture = faults().explain(measured(), Matching.new(:absolute(0.2)))
-  expect mixture.components.map(found => (found.index, found.amount)) == [(0, 3.0), (1, 0.5)]
+  expect amounts(mixture.components) == [(0, 3.0), (1, 0.5)]
   expect mixture.unexplained == [Peak { position: 225.0, strength: 2.0 }]
-  bearing = mixture.components[1]
-  expect bearing.coverage == 1.0 and bearing.share.is_near(4.0 / 30.0, 1e-15)
-  expect bearing.score.is_near(F64(5.5 / 9.5).sqrt(), rounding)
+  second = mixture.components[1]
+  expect second.coverage == 1.0 and second.share.is_near(4.0 / 30.0, 1e-15)
+  expect second.score.is_near(F64(5.5 / 9.5).sqrt(), rounding)
 }
 
 test "each threshold decides what's subtracted" {
@@ -85,7 +86,7 @@ test "faint peaks that are missing count only for their strength" {
 
 test "a component of exactly 1% is found at every scale" {
   scale = F64(each(1..100)) / 7.0
-  library = library_of([[(1, 1)], [(2, 1)]])
+  library = drawn_library([[(1, 1)], [(2, 1)]])
   query = PeakList.of([(1.0, 99.0 * scale), (2.0, scale)])
   expect library.explain(query, Matching.new(:absolute(0.0))).components.size == 2
 }
@@ -93,7 +94,7 @@ test "a component of exactly 1% is found at every scale" {
 test "a trace that shares a peak with a strong component leaves nothing at any scale" {
   scale = F64(each(1..100)) / 7.0
   faint = each(1e-4, 1e-7, 1e-8)
-  library = library_of([[(1, 1), (2, 1), (3, 1)], [(3, 1), (4, 1)]])
+  library = drawn_library([[(1, 1), (2, 1), (3, 1)], [(3, 1), (4, 1)]])
   query =
     PeakList.of([(1.0, scale), (2.0, scale), (3.0, (1.0 + faint) * scale), (4.0, faint * scale)])
   mixture = library.explain(query, Matching.new(:absolute(0.0)), Thresholds { min_share: 1e-9 })
@@ -141,14 +142,14 @@ test "an amount that no float can hold in full is a failure" {
 }
 
 test "an amount needn't fit if its match is too faint to be good" {
-  library = library_of([[(1, 1)], [(2, 5)]])
+  library = drawn_library([[(1, 1)], [(2, 5)]])
   query = PeakList.of([(1.0, 1.0), (2.0, each(1e-310, 5e-324))])
   mixture = library.explain(query, Matching.new(:absolute(0.0)))
   expect mixture.components.size == 1 and mixture.unexplained == [query.peaks[1]]
 }
 
 test "an amount needn't fit if it would remove next to nothing from a strong peak" {
-  var library = library_of([[(1, 1), (2, 1), (3, 1)]])
+  var library = drawn_library([[(1, 1), (2, 1), (3, 1)]])
   library.add("absent", PeakList.of([(7.0, 1e9), (8.0, 1e9)]))
   query = PeakList.of([(1.0, 1.0), (2.0, 1.0), (3.0, 1.0), (7.0, 1.0), (8.0, 1e-300)])
   mixture = library.explain(query, Matching.new(:absolute(0.0)))
@@ -171,7 +172,9 @@ fn expect_best_steps(
     should_stop = good.is_empty() or thresholds.max_components == step
     expect should_stop == (step == mixture.components.size)
     found = mixture.components.get(step) else break
-    expect good.any(other => is_same_match(found, other))
+    expect good.any(
+      other => is_same_match(found, other) and found.share.is_near(other.share, 1e-12)
+    )
     expect good.all(other => other.score <= found.score + rounding)
 
     // Rounding decides which scores are equal, and then the search's order does.
@@ -187,13 +190,6 @@ fn expect_best_steps(
   expect mixture.unexplained == left.peaks.filter(peak => peak.strength > 0.0)
 }
 
-fn is_same_match(a: Component, b: Component) -> Bool {
-  (a.index, a.label, a.amount, a.shift, a.pairs) == (b.index, b.label, b.amount, b.shift, b.pairs)
-    and a.score.is_near(b.score, rounding)
-    and a.coverage.is_near(b.coverage, 1e-12)
-    and a.share.is_near(b.share, 1e-12)
-}
-
 test "each step takes the best good match, until there's none" (
   entries: List<Sketch>,
   sketch: Sketch,
@@ -202,7 +198,7 @@ test "each step takes the best good match, until there's none" (
   seed: u32,
 ) {
   matching = Matching.new(width.distance(), limit.shift_limit())
-  expect_best_steps(library_of(entries), drawn(sketch), matching, drawn_thresholds(seed))
+  expect_best_steps(drawn_library(entries), drawn(sketch), matching, drawn_thresholds(seed))
 }
 
 test "each step takes the best good match from a true mixture" (
@@ -237,7 +233,7 @@ test "subtracting the components by hand leaves the unexplained peaks" (
   width: Width,
   limit: Width,
 ) {
-  (library, query) = (library_of(entries), drawn(sketch))
+  (library, query) = (drawn_library(entries), drawn(sketch))
   mixture = library.explain(query, Matching.new(width.distance(), limit.shift_limit()), anything)
   var left = copy query.peaks
   for found in mixture.components {
@@ -269,7 +265,7 @@ test "scaling a query scales its amounts, and leaves its components' scores unch
   limit: Width,
   scale: Scale,
 ) {
-  library = library_of(entries)
+  library = drawn_library(entries)
   matching = Matching.new(width.distance(), limit.shift_limit())
   plain = library.explain(drawn(sketch), matching, anything)
   scaled = library.explain(drawn(sketch, scale.factor()), matching, anything)

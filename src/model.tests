@@ -136,6 +136,14 @@ pub fn is_good(found: Component, thresholds: Thresholds) -> Bool {
     and found.share >= thresholds.min_share * 0.999_999
 }
 
+// Whether a component is the one that a model worked out, apart from its share.
+pub fn is_same_match(a: Component, b: Component, amount_margin: F64 = 0.0) -> Bool {
+  (a.index, a.label, a.shift, a.pairs) == (b.index, b.label, b.shift, b.pairs)
+    and a.amount.is_near(b.amount, amount_margin)
+    and a.score.is_near(b.score, rounding)
+    and a.coverage.is_near(b.coverage, 1e-12)
+}
+
 test "the model for long lists agrees with trying every pairing" (
   a: Sketch,
   b: Sketch,

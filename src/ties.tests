@@ -2,67 +2,57 @@
 import random { Rng }
 import ./comparison { Matching }
 import ./generators { Width, anything }
-import ./library { Component, Library }
+import ./library { Library }
 import ./model { standing }
 import ./peak_list { Peak, PeakList }
+import ./samples { Peaks, amounts, bearing, library_of }
 
-fn library_with(entries: [List<(F64, F64)>]) -> Library {
-  var library = Library.new()
-  for entry in entries { library.add("entry", PeakList.of(entry)) }
-  library
-}
-
-// Each component's index, and its amount to four places.
-fn amounts(components: [Component]) -> List<(Size, F64)> {
-  components.map(found => (found.index, found.amount.round_to(4)))
-}
-
-const doublet: List<(F64, F64)> = [(10.0, 1.0), (20.0, 2.0)]
+const doublet: Peaks = [(10.0, 1.0), (20.0, 2.0)]
 
 test "an exact copy wins over a neighbor that was added first" {
   factor = each(1.0, 2.0)
-  library = library_with([[(10.15, factor), (20.15, 2.0 * factor)], doublet])
+  library = library_of([[(10.15, factor), (20.15, 2.0 * factor)], doublet])
   (query, matching) =
     (PeakList.of(doublet), Matching.new(:absolute(0.2), :absolute(each(0.0, 1.0))))
   expect library.search(query, matching).map(hit => (hit.index, hit.score)) == [(1, 1.0), (0, 1.0)]
   expect library.search(query, matching, top: 1).map(hit => hit.index) == [1]
-  expect amounts(library.explain(query, matching).components) == [(1, 1.0)]
-  expect amounts(library.fit(query, matching).components) == [(1, 1.0)]
+  expect amounts(library.explain(query, matching).components, places: 4) == [(1, 1.0)]
+  expect amounts(library.fit(query, matching).components, places: 4) == [(1, 1.0)]
 }
 
 test "a fit judges closeness at the shift that it's given" {
-  library = library_with([[(10.15, 1.0), (20.15, 2.0)], doublet])
+  library = library_of([[(10.15, 1.0), (20.15, 2.0)], doublet])
   matching = Matching.new(:absolute(0.2), max_shift: :absolute(1.0))
   (offset, index) = each((-0.15, Size(0)), (0.0, Size(1)))
   fit = library.fit(PeakList.of(doublet), matching, shift: :absolute(offset))
-  expect amounts(fit.components) == [(index, 1.0)]
+  expect amounts(fit.components, places: 4) == [(index, 1.0)]
 }
 
 test "a mixture takes the lesser shift of two hits that tie" {
-  bearing: List<(F64, F64)> = [(89.6, 1.0), (179.2, 0.7), (268.8, 0.4)]
-  library = library_with([[(25.0, 1.0)], [(26.0, 1.0)], bearing])
+  library = library_of([[(25.0, 1.0)], [(26.0, 1.0)], bearing])
   query = PeakList.of([(26.0, 5.0)] + bearing)
   matching = Matching.new(:relative(0.003), max_shift: :relative(0.05))
   (mixture, fit) = (library.explain(query, matching), library.fit(query, matching))
   expect mixture.unexplained.is_empty() and fit.unexplained.is_empty()
   for components in [mixture.components, fit.components] {
-    expect amounts(components) == [(1, 5.0), (2, 1.0)]
+    expect amounts(components, places: 4) == [(1, 5.0), (2, 1.0)]
     expect components.map(found => found.share.round_to(4)) == [0.7042, 0.2958]
     expect components.all(found => found.shift == :relative(0.0))
   }
 }
 
 test "two neighbors' amounts aren't swapped" {
-  library = library_with([[(10.15, 1.0)], [(10.0, 1.0)]])
+  library = library_of([[(10.15, 1.0)], [(10.0, 1.0)]])
   (query, matching) = (PeakList.of([(10.0, 5.0), (10.15, 3.0)]), Matching.new(:absolute(0.2)))
   (mixture, fit) = (library.explain(query, matching), library.fit(query, matching))
-  expect amounts(mixture.components) == [(1, 5.0), (0, 3.0)] and mixture.unexplained.is_empty()
-  expect amounts(fit.components) == [(1, 5.0)]
+  expect amounts(mixture.components, places: 4) == [(1, 5.0), (0, 3.0)]
+    and mixture.unexplained.is_empty()
+  expect amounts(fit.components, places: 4) == [(1, 5.0)]
   expect fit.unexplained == [Peak { position: 10.15, strength: 3.0 }]
 }
 
 test "the lesser shift ranks first, even if the other hit is closer at its own" {
-  library = library_with([[(10.0, 1.0), (20.0, 1.0)], [(10.375, 1.0), (20.625, 1.0)]])
+  library = library_of([[(10.0, 1.0), (20.0, 1.0)], [(10.375, 1.0), (20.625, 1.0)]])
   matching = Matching.new(:absolute(0.2), max_shift: :absolute(2.0))
   hits = library.search(PeakList.of([(11.0, 1.0), (21.0, 1.0)]), matching)
   expect hits.map(hit => (hit.index, hit.shift.value())) == [(1, 0.5), (0, 1.0)]
@@ -70,38 +60,38 @@ test "the lesser shift ranks first, even if the other hit is closer at its own" 
 
 test "of two entries that are equally close, the first added wins" {
   offset = each(0.125, -0.125)
-  library = library_with([[(10.0 + offset, 1.0)], [(10.0 - offset, 1.0)]])
+  library = library_of([[(10.0 + offset, 1.0)], [(10.0 - offset, 1.0)]])
   (query, matching) = (PeakList.of([(10.0, 1.0)]), Matching.new(:absolute(0.2)))
   expect library.search(query, matching).map(hit => hit.index) == [0, 1]
-  expect amounts(library.explain(query, matching).components) == [(0, 1.0)]
-  expect amounts(library.fit(query, matching).components) == [(0, 1.0)]
+  expect amounts(library.explain(query, matching).components, places: 4) == [(0, 1.0)]
+  expect amounts(library.fit(query, matching).components, places: 4) == [(0, 1.0)]
 }
 
 test "distances are told apart at both ends of a float's range" {
   (far, near) = each((1.7e308, 1.6e308), (1e-323, 5e-324))
-  library = library_with([[(-far, 1.0), (far, 1.0)], [(-near, 1.0), (near, 1.0)]])
+  library = library_of([[(-far, 1.0), (far, 1.0)], [(-near, 1.0), (near, 1.0)]])
   (query, matching) = (PeakList.of([(0.0, 1.0), (0.0, 1.0)]), Matching.new(:absolute(far)))
   expect library.search(query, matching).map(hit => hit.index) == [1, 0]
-  expect amounts(library.fit(query, matching).components) == [(1, 1.0)]
+  expect amounts(library.fit(query, matching).components, places: 4) == [(1, 1.0)]
 }
 
 test "candidates predict the same only if their unpaired peaks are at the same positions" {
   (position, count) = each((30.0, 1), (30.15, 2))
-  library = library_with([[(10.15, 2.0), (position, 1.0)], [(10.0, 2.0), (30.0, 1.0)]])
+  library = library_of([[(10.15, 2.0), (position, 1.0)], [(10.0, 2.0), (30.0, 1.0)]])
   fit = library.fit(PeakList.of([(10.0, 5.0)]), Matching.new(:absolute(0.2)))
   expect fit.components.size == count and fit.components.any(found => found.index == 1)
 }
 
 test "a candidate's unpaired peaks at one position predict their sum" {
-  library = library_with([[(10.15, 1.0), (30.0, 1.0), (30.0, 1.0)], [(10.0, 1.0), (30.0, 2.0)]])
+  library = library_of([[(10.15, 1.0), (30.0, 1.0), (30.0, 1.0)], [(10.0, 1.0), (30.0, 2.0)]])
   fit = library.fit(PeakList.of([(10.0, 5.0)]), Matching.new(:absolute(0.2)), anything)
-  expect amounts(fit.components) == [(1, 1.0)]
+  expect amounts(fit.components, places: 4) == [(1, 1.0)]
 }
 
 test "a closer candidate doesn't displace one whose strengths differ by more than rounding" {
-  library = library_with([[(10.15, 1.0), (20.15, 2.0)], [(10.0, 1.0), (20.0, 2.0 + 1e-11)]])
+  library = library_of([[(10.15, 1.0), (20.15, 2.0)], [(10.0, 1.0), (20.0, 2.0 + 1e-11)]])
   fit = library.fit(PeakList.of(doublet), Matching.new(:absolute(0.2)))
-  expect amounts(fit.components) == [(0, 1.0)]
+  expect amounts(fit.components, places: 4) == [(0, 1.0)]
 }
 
 // Measurements of one pattern, each in its own units. Their peaks are up to 6/64 from the
@@ -112,7 +102,7 @@ fn neighbors(edit rng: Rng) -> Library {
     (0.1 + rng.float()) * if at > 0 and rng.chance(0.1) { 1e-319 } else { 1.0 }
   })
 
-  library_with(List.filled_by(6, _ => {
+  library_of(List.filled_by(6, _ => {
     factor = 0.1 + 10.0 * rng.float()
     List.filled_by(pattern.size, at => {
       (F64(100 * (at + 1)) + F64(rng.below(13) - 6) / 64.0, pattern[at] * factor)

@@ -7,8 +7,7 @@ import ./mixture_model { subtracted }
 import ./model { length, rounding }
 import ./pairing { Pair }
 import ./peak_list { Peak, PeakList }
-
-const bearing = [(89.6, 1.0), (179.2, 0.7), (268.8, 0.4)]
+import ./samples { bearing, misalignment }
 
 fn explain_bearing(hum: F64, thresholds: Thresholds = Thresholds {}) -> Mixture {
   var library = Library.new()
@@ -40,7 +39,7 @@ test "a huge unknown peak calls for a lower min_share" {
 test "a strong unknown peak hides neither of two components" {
   var library = Library.new()
   library.add("bearing", PeakList.of(bearing))
-  library.add("misalignment", PeakList.of([(25.0, 0.6), (50.0, 1.0), (75.0, 0.4)]))
+  library.add("misalignment", PeakList.of(misalignment))
   query = PeakList.of([(25.0, 1.2), (50.0, 2.0), (75.0, 0.8), (120.0, 20.0)] + bearing)
   mixture = library.explain(query, Matching.new(:absolute(0.2)))
   expect mixture.components.map(found => (found.label, found.amount, found.score.round_to(4)))

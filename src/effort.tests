@@ -2,22 +2,16 @@
 import random
 import ./comparison { Matching, compare }
 import ./distance { Distance }
-import ./generators { Width }
+import ./generators { Width, measured_strength, random_list, uniform_strength }
 import ./model { shifted }
 import ./pairing { best_pairing }
-import ./peak_list { PeakList }
-
-// About one peak for each unit of position.
-fn dense_list(seed: u32, size: Size) -> PeakList {
-  var rng = random.new(seed)
-  PeakList.of(List.filled_by(size, _ => (rng.float() * F64(size), rng.normal().exp())))
-}
 
 // These lists have about 2,800 pairs within reach.
 fn score_of_shifted_copy() -> F64 {
   tested claim best_pairing.calls.size <= 400
 
-  entry = dense_list(1, 200)
+  var rng = random.new(1)
+  entry = random_list(edit rng, 200, 0.0, 200.0, measured_strength)
   compare(shifted(entry, :absolute(3.0)), entry, Matching.new(:absolute(2.0), :absolute(5.0))).score
 }
 
@@ -30,7 +24,8 @@ test "a perfect match isn't paired again at every shift that ties with it" {
 fn score_of_near_copy(seed: u32, width: Width, most: Width) -> F64 {
   tested claim best_pairing.calls.size <= 3 * near_copy_size
 
-  entry = dense_list(seed, near_copy_size)
+  var rng = random.new(seed)
+  entry = random_list(edit rng, near_copy_size, 0.0, F64(near_copy_size), measured_strength)
   tolerance = width.distance()
   query = shifted(entry, tolerance.with_value(tolerance.value() * F64(seed % 3) / 8.0))
   compare(query, entry, Matching.new(tolerance, most.shift_limit())).score
@@ -42,19 +37,16 @@ test "ties cost few pairings, with any tolerance and limit" (seed: u32, width: W
   expect score_of_near_copy(seed, width, most) == 1.0
 }
 
-// Strengths that are alike leave the most shifts in doubt.
-fn even_list(edit rng: random.Rng) -> PeakList {
-  PeakList.of(List.filled_by(unrelated_size, _ => (rng.float() * F64(unrelated_size), rng.float())))
-}
-
 const unrelated_size = 200
 
 // The lists have thousands of pairs within reach, and no shift agrees much better than the rest.
 fn score_of_unrelated(seed: u32, crowding: Crowding, is_relative: Bool) -> F64 {
   tested claim best_pairing.calls.size <= 5 * unrelated_size
 
+  // Strengths that are alike leave the most shifts in doubt.
   var rng = random.new(seed)
-  (query, entry) = (even_list(edit rng), even_list(edit rng))
+  query = random_list(edit rng, unrelated_size, 0.0, F64(unrelated_size), uniform_strength)
+  entry = random_list(edit rng, unrelated_size, 0.0, F64(unrelated_size), uniform_strength)
   limit: Distance = if is_relative { :relative(0.1) } else { :absolute(20.0) }
   compare(query, entry, Matching.new(:absolute(F64(crowding) / 2.0), limit)).score
 }

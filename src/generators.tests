@@ -46,6 +46,17 @@ pub fn Draws.next(edit self) -> F64 {
   F64(@state) / 2_147_483_647.0
 }
 
+// Peaks at any positions from `low` to `high`.
+pub fn random_list(
+  edit rng: Rng,
+  size: Size,
+  low: F64,
+  high: F64,
+  strength: fn(edit Rng) -> F64,
+) -> PeakList {
+  PeakList.of(List.filled_by(size, _ => (low + rng.float() * (high - low), strength(edit rng))))
+}
+
 pub data Blend { library: Library, query: PeakList }
 
 const places = 12
@@ -73,6 +84,11 @@ pub fn blend(seed: u32, strength: fn(edit Rng) -> F64) -> Blend {
     query: PeakList.of(List.filled_by(places, place => (F64(place), totals[place]))),
   }
 }
+
+pub fn uniform_strength(edit rng: Rng) -> F64 { rng.float() }
+
+// As in a real spectrum, most are weak.
+pub fn measured_strength(edit rng: Rng) -> F64 { rng.normal().exp() }
 
 pub fn whole_strength(edit rng: Rng) -> F64 { F64(1 + rng.below(5)) }
 

@@ -1,6 +1,6 @@
 import random
 import ./comparison { Matching, compare }
-import ./generators { Sketch, Steps, Width, drawn }
+import ./generators { Sketch, Steps, Width, drawn, random_list }
 import ./model {
   all_pairings, best_score, is_close, length, moved, plain_score, rounding, shifted, tabled_score,
   telling_shifts,
@@ -180,13 +180,28 @@ test "a pair's interval of shifts is exact to the last bit" (seed: u32, width: W
   }
 }
 
+// A query and an entry, with positions from -10 to 20. Ties come from making all strengths equal.
+fn random_lists(
+  edit rng: random.Rng,
+  fewest: Size,
+  most: Size,
+  has_ties: Bool = false,
+) -> (PeakList, PeakList) {
+  lists = List.filled_by(2, _ => {
+    size = fewest + rng.below(most - fewest + 1)
+    random_list(edit rng, size, -10.0, 20.0, (edit it) => if has_ties { 1.0 } else { it.float() })
+  })
+
+  (lists[0], lists[1])
+}
+
 test "in crowded lists, the bounds never rule out the best span" (
   seed: u32,
   width: Width,
   most: Width,
 ) {
   var rng = random.new(seed)
-  (query, entry) = (crowded_list(edit rng), crowded_list(edit rng))
+  (query, entry) = random_lists(edit rng, fewest: 15, most: 15)
   (tolerance, limit) = (width.distance(), most.shift_limit())
   found = best_shifted_pairing(query, entry, tolerance, limit)
   for span in spans_between(edges(query, entry, tolerance, limit)) {
@@ -202,7 +217,7 @@ test "halving groups of spans finds the same merit as trying every span" (
   has_ties: Bool,
 ) {
   var rng = random.new(seed)
-  (query, entry) = (longer_list(edit rng, has_ties), longer_list(edit rng, has_ties))
+  (query, entry) = random_lists(edit rng, fewest: 21, most: 60, has_ties: has_ties)
   (tolerance, limit) = (narrowed(width, edit rng), most.shift_limit())
   spans = spans_between(edges(query, entry, tolerance, limit))
   merits = spans.map(span => {
@@ -213,19 +228,9 @@ test "halving groups of spans finds the same merit as trying every span" (
   expect greatest_merit(query, entry, tolerance, limit, spans, known: merits[0]) == expected
 }
 
-// From 21 to 60 peaks.
-fn longer_list(edit rng: random.Rng, has_ties: Bool) -> PeakList {
-  PeakList.new([1, 2, 3].flat_map(_ => long_list(edit rng, has_ties).peaks))
-}
-
-fn crowded_list(edit rng: random.Rng) -> PeakList {
-  PeakList.of(List.filled_by(15, _ => (rng.float() * 30.0 - 10.0, rng.float())))
-}
-
 test "no shift of a long list scores better" (seed: u32, width: Width, most: Width) {
   var rng = random.new(seed)
-  query = long_list(edit rng, has_ties: false)
-  entry = long_list(edit rng, has_ties: false)
+  (query, entry) = random_lists(edit rng, fewest: 7, most: 20)
   (tolerance, limit) = (narrowed(width, edit rng), most.shift_limit())
   found = compare(query, entry, Matching.new(tolerance, limit))
   expect found.score.is_near(plain_score(query, entry, found.pairs), rounding)
@@ -242,8 +247,7 @@ test "of a long list's best pairings, the one that needs the least shift wins" (
   // With no tolerance a pairing holds at one exact shift, which the model's nudges step over.
   if width.steps == 0 { return }
   var rng = random.new(seed)
-  query = long_list(edit rng, has_ties: true)
-  entry = long_list(edit rng, has_ties: true)
+  (query, entry) = random_lists(edit rng, fewest: 7, most: 20, has_ties: true)
   (tolerance, limit) = (narrowed(width, edit rng), most.shift_limit())
   found = compare(query, entry, Matching.new(tolerance, limit))
   least = telling_shifts(query, entry, tolerance, limit).min_by(shift => {
@@ -276,8 +280,8 @@ test "mirroring both lists about 0 leaves the score unchanged" (
   most: Width,
 ) {
   var rng = random.new(seed)
-  query = shifted(long_list(edit rng, has_ties: false), :absolute(10.0))
-  entry = shifted(long_list(edit rng, has_ties: false), :absolute(10.0))
+  (a, b) = random_lists(edit rng, fewest: 7, most: 20)
+  (query, entry) = (shifted(a, :absolute(10.0)), shifted(b, :absolute(10.0)))
   matching = Matching.new(narrowed(width, edit rng), most.shift_limit())
   mirror: Distance = :relative(-2.0)
   expect compare(shifted(query, mirror), shifted(entry, mirror), matching).score
@@ -290,7 +294,7 @@ test "no allowed shift beside the reported one fits its pairs better" (
   most: Width,
 ) {
   var rng = random.new(seed)
-  (query, entry) = (crowded_list(edit rng), crowded_list(edit rng))
+  (query, entry) = random_lists(edit rng, fewest: 15, most: 15)
   (tolerance, limit) = (narrowed(width, edit rng), most.shift_limit())
   found = compare(query, entry, Matching.new(tolerance, limit))
   pairs = found.pairs.map(pair => (query.peaks[pair.query], entry.peaks[pair.entry]))
@@ -312,7 +316,7 @@ test "the unit of position changes nothing but an absolute shift" (
   doublings: Doublings,
 ) {
   var rng = random.new(seed)
-  (query, entry) = (crowded_list(edit rng), crowded_list(edit rng))
+  (query, entry) = random_lists(edit rng, fewest: 15, most: 15)
   (tolerance, limit) = (narrowed(width, edit rng), most.shift_limit())
   var expected = compare(query, entry, Matching.new(tolerance, limit))
 
@@ -333,14 +337,6 @@ fn stretched(list: PeakList, factor: F64) -> PeakList {
 
 fn misfit(pairs: [(Peak, Peak)], shift: Distance) -> F64 {
   pairs.sum(((a, b)) => a.strength * b.strength * (a.position - moved(b.position, shift)).powi(2))
-}
-
-// From 7 to 20 peaks, on both sides of 0.
-fn long_list(edit rng: random.Rng, has_ties: Bool) -> PeakList {
-  size = 7 + rng.below(14)
-  PeakList.of(List.filled_by(size, _ => {
-    (rng.float() * 30.0 - 10.0, if has_ties { 1.0 } else { rng.float() })
-  }))
 }
 
 // From far less than the gaps in a long list to wider than all of it.

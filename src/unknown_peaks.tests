@@ -1,7 +1,9 @@
 // Explains queries that have a strong peak which no entry has, such as mains hum or a solvent line.
 import random { Rng }
 import ./comparison { Matching }
-import ./generators { Blend, Place, Width, blend, delicate_strength, whole_strength }
+import ./generators {
+  Blend, Place, Width, blend, delicate_strength, measured_strength, whole_strength,
+}
 import ./library { Component, Library, Mixture, Thresholds }
 import ./mixture_model { subtracted }
 import ./model { length, rounding }
@@ -51,7 +53,7 @@ type Strengths = measured | whole | delicate
 
 fn Strengths.draw(self, edit rng: Rng) -> F64 {
   match self {
-    :measured => rng.normal().exp()
+    :measured => measured_strength(edit rng)
     :whole => whole_strength(edit rng)
     :delicate => delicate_strength(edit rng)
   }

@@ -1,4 +1,4 @@
-import ./generators { Scale, Sketch, Width, drawn }
+import ./generators { Sketch, Width, drawn }
 import ./model { best_score, plain_score, rounding }
 
 test "a tolerance that isn't a length is refused" {
@@ -63,16 +63,4 @@ test "a score's error grows only with the square root of the number of peaks" {
   entry = PeakList.of(List.filled_by(size, at => (F64(at), 1.0)))
   found = compare(query, entry, Matching.new(:absolute(0.0)))
   expect found.score.is_near(1.0 / F64(size).sqrt(), 1e-9 * F64(size).sqrt())
-}
-
-test "scaling a query leaves its score unchanged" (
-  a: Sketch,
-  b: Sketch,
-  width: Width,
-  limit: Width,
-  scale: Scale,
-) {
-  matching = Matching.new(width.distance(), limit.shift_limit())
-  scaled = compare(drawn(a, scale.factor()), drawn(b), matching)
-  expect scaled == compare(drawn(a), drawn(b), matching)
 }

@@ -1,37 +1,25 @@
 import random
-import ./samples { Peaks, amounts, bearing, fit_of, library_of, misalignment, unbalance }
+import ./samples {
+  Peaks, amounts, bearing, fit_of, in_units, labels, library_of, misalignment, scores, shares,
+  summary, unbalance,
+}
 
 const both_faults: Peaks = [(25.0, 5.6), (50.0, 1.0), (75.0, 0.4)]
 
-// To four places, with amounts and strengths in this unit.
-fn Fit.summary(self, unit: F64 = 1.0) -> Text {
-  parts = @components.map(found => "{(found.amount / unit).round_to(4)} x {found.label}")
-  (over, under) = (in_units(@unexplained, unit), in_units(@missing, unit))
-  "{parts.join(" + ")}; unexplained {over}; missing {under}; misfit {@misfit.round_to(4)}"
-}
-
-fn in_units(peaks: [Peak], unit: F64) -> List<(F64, F64)> {
-  peaks.map(peak => (peak.position.round_to(4), (peak.strength / unit).round_to(4)))
-}
-
-fn Fit.shares(self) -> List<F64> { @components.map(found => found.share.round_to(4)) }
-fn Fit.scores(self) -> List<F64> { @components.map(found => found.score.round_to(4)) }
-fn Fit.labels(self) -> Text { @components.map(found => found.label).join("") }
-
 test "a fit divides a shared peak between its components" {
   fit = fit_of([unbalance, misalignment], both_faults)
-  expect fit.summary() == "5 x A + 1 x B; unexplained []; missing []; misfit 0"
-  expect fit.shares() == [0.7143, 0.2857] and fit.scores() == [0.982, 0.6429]
+  expect summary(fit) == "5 x A + 1 x B; unexplained []; missing []; misfit 0"
+  expect shares(fit) == [0.7143, 0.2857] and scores(fit) == [0.982, 0.6429]
   expect fit.components.all(found => found.coverage == 1.0)
-  expect fit_of([unbalance, misalignment], both_faults + [(120.0, 50.0)]).summary()
+  expect summary(fit_of([unbalance, misalignment], both_faults + [(120.0, 50.0)]))
     == "5 x A + 1 x B; unexplained [(120, 50)]; missing []; misfit 0.9936"
 }
 
 test "the least share is dropped, and the rest are refitted" {
   thresholds = each(Thresholds { max_components: 1 }, Thresholds { min_share: 0.3 })
   fit = fit_of([unbalance, misalignment], both_faults, thresholds)
-  expect fit.summary() == "5.6 x A; unexplained [(50, 1), (75, 0.4)]; missing []; misfit 0.1889"
-  expect fit.shares() == [0.8]
+  expect summary(fit) == "5.6 x A; unexplained [(50, 1), (75, 0.4)]; missing []; misfit 0.1889"
+  expect shares(fit) == [0.8]
 }
 
 test "a fit with room for no components leaves the whole query" {
@@ -49,7 +37,7 @@ test "a fit isn't misled by an entry that resembles the whole mixture" {
   query = PeakList.of([(10.0, 2.0), (20.0, 2.0), (30.0, 1.5), (40.0, 1.5)])
   matching = Matching.new(:absolute(0.2))
   fit = library.fit(query, matching, each(Thresholds {}, Thresholds { min_share: 0.0 }))
-  expect fit.summary() == "2 x A + 1.5 x B; unexplained []; missing []; misfit 0"
+  expect summary(fit) == "2 x A + 1.5 x B; unexplained []; missing []; misfit 0"
   mixture = library.explain(query, matching)
   expect mixture.components.map(found => (found.amount, found.label)) == [(2.0, "C")]
 }
@@ -57,23 +45,14 @@ test "a fit isn't misled by an entry that resembles the whole mixture" {
 test "an unpaired peak lowers the amount and is missing, and a repeated entry changes nothing" {
   entry: Peaks = [(10.0, 2.0), (20.0, 2.0), (30.0, 1.0)]
   fit = fit_of(List.filled(each(1, 2), entry), [(10.0, 6.0), (20.0, 3.0)])
-  expect fit.summary() == "2 x A; unexplained [(10, 2)]; missing [(20, 1), (30, 2)]; misfit 0.4472"
+  expect summary(fit) == "2 x A; unexplained [(10, 2)]; missing [(20, 1), (30, 2)]; misfit 0.4472"
   expect fit.components.map(found => (found.index, found.coverage)) == [(0, 0.8)]
-  expect fit.shares() == [0.7778]
-}
-
-test "a fit's amounts and lists scale with the query, and nothing else does" {
-  unit = each(1.0, 1e200, 1e-200)
-  query = [(10.0, 5.0 * unit), (20.0, 4.0 * unit), (30.0, 2.0 * unit)]
-  fit = fit_of([[(10.0, 1.0), (20.0, 1.0)], [(20.0, 1.0), (30.0, 1.0)]], query)
-  expect fit.summary(unit)
-    == "4 x A + 1 x B; unexplained [(10, 1), (30, 1)]; missing [(20, 1)]; misfit 0.2582"
-  expect fit.shares() == [0.6545, 0.1636] and fit.scores() == [0.9487, 0.6325]
+  expect shares(fit) == [0.7778]
 }
 
 test "no amount goes below 0" {
   fit = fit_of([[(10.0, 1.0)], [(10.0, 1.0), (20.0, 1.0)]], [(10.0, 1.0), (20.0, 3.0)])
-  expect fit.summary() == "2 x B; unexplained [(20, 1)]; missing [(10, 1)]; misfit 0.4472"
+  expect summary(fit) == "2 x B; unexplained [(20, 1)]; missing [(10, 1)]; misfit 0.4472"
 }
 
 test "a fit leaves out an entry that needs a shift of its own" {
@@ -90,7 +69,7 @@ test "a fit leaves out an entry that needs a shift of its own" {
   matching = Matching.new(:relative(0.003), max_shift: :relative(0.05))
   fit = library.fit(query, matching)
   expect fit.shift is :relative(fraction) and fraction.is_near(0.02, 1e-12)
-  expect fit.summary() == "2 x A + 1 x B; unexplained [(388, 1)]; missing []; misfit 0.3384"
+  expect summary(fit) == "2 x A + 1 x B; unexplained [(388, 1)]; missing []; misfit 0.3384"
   fan = library.explain(query, matching).components[2]
   expect fan.label == "C" and fan.shift.value().is_near(-0.03, 1e-12)
 }
@@ -105,8 +84,8 @@ test "the shift is that of the first hit that meets the thresholds" {
   matching = Matching.new(:absolute(0.2), max_shift: :absolute(2.0))
   expect library.search(query, matching)[0].label == "A"
   fit = library.fit(query, matching)
-  expect fit.shift == :absolute(-0.5) and fit.shares() == [0.2286, 0.0571]
-  expect fit.summary()
+  expect fit.shift == :absolute(-0.5) and shares(fit) == [0.2286, 0.0571]
+  expect summary(fit)
     == "4 x B + 1 x C; unexplained [(11, 20), (29.5, 2.5), (39.5, 2.5)]; "
       + "missing [(59.5, 5)]; misfit 0.9081"
   expect library.fit(query, matching, Thresholds { max_components: 0 }).shift == fit.shift
@@ -115,43 +94,30 @@ test "the shift is that of the first hit that meets the thresholds" {
 test "with no good hit there are no components, even if an entry would do with no shift" {
   library = library_of([[(10.0, 1.0), (20.0, 1.0)]])
   query = PeakList.of([(10.0, 1.0), (11.0, 9.0), (20.0, 1.0)])
-  expect library.fit(query, Matching.new(:absolute(0.2))).labels() == "A"
+  expect labels(library.fit(query, Matching.new(:absolute(0.2)))) == "A"
   fit = library.fit(query, Matching.new(:absolute(0.2), max_shift: :relative(0.2)))
   expect fit.shift == :relative(0.0) and fit.components.is_empty() and fit.misfit == 1.0
 }
 
 test "a query with no strength has a misfit of 0, and one with no library has 1" {
   for fit in [fit_of([unbalance], []), fit_of([unbalance, []], [(25.0, 0.0)])] {
-    expect fit.summary() == "; unexplained []; missing []; misfit 0"
+    expect summary(fit) == "; unexplained []; missing []; misfit 0"
   }
 
-  expect fit_of([], unbalance).summary() == "; unexplained [(25, 1)]; missing []; misfit 1"
-}
-
-test "at every scale, equal shares are in the library's order, and the last is dropped" {
-  unit = F64(each(1..50)) / 7.0
-  entries: List<Peaks> = [
-    [(30.0, 3.0), (40.0, 0.7)],
-    [(10.0, 3.0), (40.0, 0.7)],
-    [(20.0, 3.0), (40.0, 0.7)],
-  ]
-  query = [(10.0, 3.0 * unit), (20.0, 3.0 * unit), (30.0, 3.0 * unit), (40.0, 2.0 * unit)]
-  for most in 1..=3 {
-    expect fit_of(entries, query, Thresholds { max_components: most }).labels() == "ABC"[..most]
-  }
+  expect summary(fit_of([], unbalance)) == "; unexplained [(25, 1)]; missing []; misfit 1"
 }
 
 test "a candidate that was at 0 can be a component once another is dropped" {
   entries: List<Peaks> = [[(10.0, 1.0)], [(20.0, 1.0)], [(10.0, 1.0), (20.0, 1.0), (30.0, 0.1)]]
   query = [(10.0, 1.0), (20.0, 1.0)]
-  expect fit_of(entries, query).labels() == "AB"
-  expect fit_of(entries, query, Thresholds { max_components: 1 }).labels() == "C"
+  expect labels(fit_of(entries, query)) == "AB"
+  expect labels(fit_of(entries, query, Thresholds { max_components: 1 })) == "C"
 }
 
 test "a faint peak that only a dropped candidate pairs is unexplained in full" {
   (entries, query) = ([unbalance, [(70.0, 1.0)]], [(25.0, 1.0), (70.0, 1e-30)])
   expect fit_of(entries, query).unexplained == [Peak { position: 70.0, strength: 1e-30 }]
-  expect fit_of(entries, query, Thresholds { min_share: 0.0 }).labels() == "AB"
+  expect labels(fit_of(entries, query, Thresholds { min_share: 0.0 })) == "AB"
 }
 
 test "both lists leave out a paired peak's difference that's within the cutoffs" {
@@ -165,7 +131,7 @@ test "a fit finds a trace that shares a peak with a strong component" {
   faint = each(1e-4, 1e-8, 1e-12)
   query = [(25.0, 0.6), (50.0, 1.0), (75.0, 0.4 + faint), (90.0, faint)]
   fit = fit_of([misalignment, [(75.0, 1.0), (90.0, 1.0)]], query, Thresholds { min_share: 0.0 })
-  expect fit.labels() == "AB" and fit.components[1].amount.is_near(faint, 1e-15)
+  expect labels(fit) == "AB" and fit.components[1].amount.is_near(faint, 1e-15)
   expect fit.unexplained.is_empty() and fit.missing.is_empty()
 }
 
@@ -180,7 +146,7 @@ test "an amount that no float holds fails a fit, unless it's dropped" {
   (ours, theirs) = each((1e200, 1e-200), (1e-200, 1e200), (2e-301, 3e22))
   (entries, query) = ([unbalance, [(70.0, theirs)]], [(25.0, 2.0 * ours), (70.0, ours)])
   expect fit_of(entries, query) fails :amount_out_of_range(1)
-  expect fit_of(entries, query, Thresholds { min_share: 0.5 }).labels() == "A"
+  expect labels(fit_of(entries, query, Thresholds { min_share: 0.5 })) == "A"
 }
 
 test "a missing strength that no float holds is infinite" {
@@ -239,16 +205,16 @@ fn pump_fit(shift: Distance?, thresholds: Thresholds = Thresholds {}) -> Fit {
 test "a given shift is used in place of the first hit's, and isn't refined" {
   shift = Distance.relative(each(0.02, 0.021))
   fit = pump_fit(shift)
-  expect fit.summary() == "2 x B + 1 x C; unexplained [(24.25, 5)]; missing []; misfit 0.874"
-  expect fit.shares() == [0.3604, 0.1892]
+  expect summary(fit) == "2 x B + 1 x C; unexplained [(24.25, 5)]; missing []; misfit 0.874"
+  expect shares(fit) == [0.3604, 0.1892]
   expect fit.shift == shift and fit.components.all(found => found.shift == shift)
 }
 
 test "with no shift given, a neighbor's line leads, and giving that shift changes nothing" {
   fit = pump_fit(none)
   expect fit.shift is :relative(fraction) and fraction.is_near(-0.03, 1e-12)
-  expect fit.summary() == "5 x A; unexplained {beside_neighbor[1..]}; missing []; misfit 0.486"
-  expect fit.shares() == [0.4505]
+  expect summary(fit) == "5 x A; unexplained {beside_neighbor[1..]}; missing []; misfit 0.486"
+  expect shares(fit) == [0.4505]
   expect pump_fit(fit.shift) == fit
 }
 
@@ -260,7 +226,7 @@ test "a given shift is reported even if there are no components" {
 test "the least share is dropped at a given shift" {
   thresholds = each(Thresholds { max_components: 1 }, Thresholds { min_share: 0.2 })
   fit = pump_fit(:relative(0.02), thresholds)
-  expect fit.summary().starts_with("2 x B;")
+  expect summary(fit).starts_with("2 x B;")
   expect fit.unexplained == PeakList.of(beside_neighbor[..1] + beside_neighbor[4..]).peaks
 }
 
@@ -289,9 +255,9 @@ test "a given shift may be negative, and moves the unpaired peaks that are missi
   library = library_of([[(10.0, 2.0), (20.0, 2.0), (30.0, 1.0)]])
   matching = Matching.new(:absolute(0.2), max_shift: :absolute(2.0))
   fit = library.fit(PeakList.of([(9.5, 6.0), (19.5, 3.0)]), matching, shift: :absolute(-0.4))
-  expect fit.summary()
+  expect summary(fit)
     == "2 x A; unexplained [(9.5, 2)]; missing [(19.5, 1), (29.6, 2)]; misfit 0.4472"
-  expect fit.components[0].coverage == 0.8 and fit.shares() == [0.7778]
+  expect fit.components[0].coverage == 0.8 and shares(fit) == [0.7778]
 }
 
 test "a given shift of 0 finds an entry that no hit of a search would" {
@@ -300,8 +266,8 @@ test "a given shift of 0 finds an entry that no hit of a search would" {
   matching = Matching.new(:absolute(0.2), max_shift: :absolute(2.0))
   expect library.fit(query, matching).components.is_empty()
   fit = library.fit(query, matching, shift: :absolute(0.0))
-  expect fit.summary() == "1 x A; unexplained [(11, 10)]; missing []; misfit 0.9901"
-  expect fit.components[0].coverage == 1.0 and fit.shares() == [0.1667]
+  expect summary(fit) == "1 x A; unexplained [(11, 10)]; missing []; misfit 0.9901"
+  expect fit.components[0].coverage == 1.0 and shares(fit) == [0.1667]
 }
 
 test "a shift of 0 of either kind is within any max_shift, and is reported as it was given" {
@@ -309,7 +275,7 @@ test "a shift of 0 of either kind is within any max_shift, and is reported as it
   shift = each(Distance.absolute(0.0), Distance.relative(0.0), Distance.relative(-0.0))
   library = library_of([unbalance, misalignment])
   fit = library.fit(PeakList.of(both_faults), Matching.new(:absolute(0.2), limit), shift: shift)
-  expect fit.summary() == "5 x A + 1 x B; unexplained []; missing []; misfit 0"
+  expect summary(fit) == "5 x A + 1 x B; unexplained []; missing []; misfit 0"
   expect fit.shift == shift and fit.components.all(found => found.shift == shift)
 }
 
@@ -318,10 +284,10 @@ test "a fit loses a line beside a stronger one, which explain or a narrower tole
   query = PeakList.of([(10.0, 10.0), (10.15, 3.0), (20.0, 10.0)])
   (wide, narrow) = (Matching.new(:absolute(0.2)), Matching.new(:absolute(0.1)))
   fit = library.fit(query, wide)
-  expect fit.summary() == "10 x A; unexplained [(10.15, 3)]; missing []; misfit 0.2075"
+  expect summary(fit) == "10 x A; unexplained [(10.15, 3)]; missing []; misfit 0.2075"
   expect library.fit(query, wide, shift: :absolute(0.0)) == fit
   expect amounts(library.explain(query, wide).components) == [(0, 10.0), (1, 3.0)]
-  expect library.fit(query, narrow).summary()
+  expect summary(library.fit(query, narrow))
     == "10 x A + 3 x B; unexplained []; missing []; misfit 0"
 }
 
@@ -331,12 +297,12 @@ test "a strong stray line hides a match, which a narrower max_shift or a given s
   wide = Matching.new(:absolute(0.2), max_shift: :absolute(2.0))
   expect library.search(query, wide).map(hit => (hit.shift.value(), hit.pairs.size)) == [(1.0, 1)]
   expect library.explain(query, wide) == Mixture { components: [], unexplained: query.peaks }
-  expect library.fit(query, wide).summary()
+  expect summary(library.fit(query, wide))
     == "; unexplained [(10, 1), (11, 2.1), (20, 1)]; missing []; misfit 1"
 
   narrow = Matching.new(:absolute(0.2), max_shift: :absolute(0.5))
   expect amounts(library.explain(query, narrow).components) == [(0, 1.0)]
   for fit in [library.fit(query, narrow), library.fit(query, wide, shift: :absolute(0.0))] {
-    expect fit.summary() == "1 x A; unexplained [(11, 2.1)]; missing []; misfit 0.8295"
+    expect summary(fit) == "1 x A; unexplained [(11, 2.1)]; missing []; misfit 0.8295"
   }
 }

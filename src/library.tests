@@ -1,4 +1,4 @@
-import ./generators { Blend, Scale, Sketch, Width, blend, drawn, drawn_library, whole_strength }
+import ./generators { Blend, Sketch, Width, blend, drawn, drawn_library, whole_strength }
 import ./model { best_score, rounding, standing }
 import ./samples { amounts, label_of }
 
@@ -59,17 +59,4 @@ test "every entry that can score is ranked by its best score" (
   }
 
   expect hits.map(hit => standing(library, hit.index, drawn(sketch), matching)).is_sorted()
-}
-
-test "scaling a query leaves its ranking unchanged" (
-  entries: List<Sketch>,
-  sketch: Sketch,
-  width: Width,
-  limit: Width,
-  scale: Scale,
-) {
-  library = drawn_library(entries)
-  matching = Matching.new(width.distance(), limit.shift_limit())
-  expect library.search(drawn(sketch, scale.factor()), matching)
-    == library.search(drawn(sketch), matching)
 }

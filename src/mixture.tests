@@ -1,6 +1,6 @@
 import ./generators {
-  Blend, Scale, Sketch, Width, anything, blend, delicate_strength, drawn, drawn_library,
-  drawn_thresholds, whole_strength,
+  Blend, Sketch, Width, anything, blend, delicate_strength, drawn, drawn_library, drawn_thresholds,
+  whole_strength,
 }
 import ./mixture_model { candidate, subtracted }
 import ./model { is_close, is_good, is_same_match, moved, rounding, standing }
@@ -82,23 +82,6 @@ test "faint peaks that are missing count only for their strength" {
   })
 
   expect mixture.components.map(found => found.coverage) == [1.0]
-}
-
-test "a component of exactly 1% is found at every scale" {
-  scale = F64(each(1..100)) / 7.0
-  library = drawn_library([[(1, 1)], [(2, 1)]])
-  query = PeakList.of([(1.0, 99.0 * scale), (2.0, scale)])
-  expect library.explain(query, Matching.new(:absolute(0.0))).components.size == 2
-}
-
-test "a trace that shares a peak with a strong component leaves nothing at any scale" {
-  scale = F64(each(1..100)) / 7.0
-  faint = each(1e-4, 1e-7, 1e-8)
-  library = drawn_library([[(1, 1), (2, 1), (3, 1)], [(3, 1), (4, 1)]])
-  query =
-    PeakList.of([(1.0, scale), (2.0, scale), (3.0, (1.0 + faint) * scale), (4.0, faint * scale)])
-  mixture = library.explain(query, Matching.new(:absolute(0.0)), Thresholds { min_share: 1e-9 })
-  expect mixture.components.size == 2 and mixture.unexplained.is_empty()
 }
 
 test "a threshold that isn't a fraction is refused" {
@@ -255,25 +238,5 @@ test "subtracting the components by hand leaves the unexplained peaks" (
   expect mixture.unexplained.size == left.size
   for at, peak in mixture.unexplained {
     expect peak.position == left[at].position and peak.strength.is_near(left[at].strength, 1e-12)
-  }
-}
-
-test "scaling a query scales its amounts, and leaves its components' scores unchanged" (
-  entries: List<Sketch>,
-  sketch: Sketch,
-  width: Width,
-  limit: Width,
-  scale: Scale,
-) {
-  library = drawn_library(entries)
-  matching = Matching.new(width.distance(), limit.shift_limit())
-  plain = library.explain(drawn(sketch), matching, anything)
-  scaled = library.explain(drawn(sketch, scale.factor()), matching, anything)
-  expect scaled.components.size == plain.components.size
-  expect scaled.unexplained.size == plain.unexplained.size
-  for at, found in scaled.components {
-    expected = plain.components[at]
-    expect found.index == expected.index and found.score.is_near(expected.score, rounding)
-    expect (found.amount / scale.factor()).is_near(expected.amount, 1e-12)
   }
 }

@@ -37,3 +37,18 @@ pub fn amounts(components: [Component], places: Int? = none) -> List<(Size, F64)
     (found.index, if places is some(count) { found.amount.round_to(count) } else { found.amount })
   })
 }
+
+// These give numbers to four places, with amounts and strengths in this unit.
+pub fn summary(fit: Fit, unit: F64 = 1.0) -> Text {
+  parts = fit.components.map(found => "{(found.amount / unit).round_to(4)} x {found.label}")
+  (over, under) = (in_units(fit.unexplained, unit), in_units(fit.missing, unit))
+  "{parts.join(" + ")}; unexplained {over}; missing {under}; misfit {fit.misfit.round_to(4)}"
+}
+
+pub fn in_units(peaks: [Peak], unit: F64) -> List<(F64, F64)> {
+  peaks.map(peak => (peak.position.round_to(4), (peak.strength / unit).round_to(4)))
+}
+
+pub fn shares(fit: Fit) -> List<F64> { fit.components.map(found => found.share.round_to(4)) }
+pub fn scores(fit: Fit) -> List<F64> { fit.components.map(found => found.score.round_to(4)) }
+pub fn labels(fit: Fit) -> Text { fit.components.map(found => found.label).join("") }

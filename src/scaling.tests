@@ -1,13 +1,99 @@
-// Scales queries in which rounding matters: they have faint peaks beside strong ones, and strengths
-// that nearly tie.
+// Scales a query's strengths, for `compare`, `search`, `explain` and `fit`. Whole strengths come
+// first, and then those in which rounding matters: faint peaks beside strong ones, and near ties.
 import ./comparison { Matching, compare }
 import ./generators {
-  Blend, Scale, Width, anything, blend, delicate_strength, drawn_thresholds, whole_strength,
+  Blend, Scale, Sketch, Width, anything, blend, delicate_strength, drawn, drawn_library,
+  drawn_thresholds, whole_strength,
 }
-import ./library { CantExplain, Library }
+import ./library { CantExplain, Library, Thresholds }
 import ./mixture_model { subtracted }
 import ./model { plain_score, rounding, tabled_score }
 import ./peak_list { PeakList, greatest_strength }
+import ./samples { Peaks, fit_of, labels, scores, shares, summary }
+
+test "scaling a query leaves its score unchanged" (
+  a: Sketch,
+  b: Sketch,
+  width: Width,
+  limit: Width,
+  scale: Scale,
+) {
+  matching = Matching.new(width.distance(), limit.shift_limit())
+  scaled = compare(drawn(a, scale.factor()), drawn(b), matching)
+  expect scaled == compare(drawn(a), drawn(b), matching)
+}
+
+test "scaling a query leaves its ranking unchanged" (
+  entries: List<Sketch>,
+  sketch: Sketch,
+  width: Width,
+  limit: Width,
+  scale: Scale,
+) {
+  library = drawn_library(entries)
+  matching = Matching.new(width.distance(), limit.shift_limit())
+  expect library.search(drawn(sketch, scale.factor()), matching)
+    == library.search(drawn(sketch), matching)
+}
+
+test "scaling a query scales its amounts, and leaves its components' scores unchanged" (
+  entries: List<Sketch>,
+  sketch: Sketch,
+  width: Width,
+  limit: Width,
+  scale: Scale,
+) {
+  library = drawn_library(entries)
+  matching = Matching.new(width.distance(), limit.shift_limit())
+  plain = library.explain(drawn(sketch), matching, anything)
+  scaled = library.explain(drawn(sketch, scale.factor()), matching, anything)
+  expect scaled.components.size == plain.components.size
+  expect scaled.unexplained.size == plain.unexplained.size
+  for at, found in scaled.components {
+    expected = plain.components[at]
+    expect found.index == expected.index and found.score.is_near(expected.score, rounding)
+    expect (found.amount / scale.factor()).is_near(expected.amount, 1e-12)
+  }
+}
+
+test "a component of exactly 1% is found at every scale" {
+  scale = F64(each(1..100)) / 7.0
+  library = drawn_library([[(1, 1)], [(2, 1)]])
+  query = PeakList.of([(1.0, 99.0 * scale), (2.0, scale)])
+  expect library.explain(query, Matching.new(:absolute(0.0))).components.size == 2
+}
+
+test "a trace that shares a peak with a strong component leaves nothing at any scale" {
+  scale = F64(each(1..100)) / 7.0
+  faint = each(1e-4, 1e-7, 1e-8)
+  library = drawn_library([[(1, 1), (2, 1), (3, 1)], [(3, 1), (4, 1)]])
+  query =
+    PeakList.of([(1.0, scale), (2.0, scale), (3.0, (1.0 + faint) * scale), (4.0, faint * scale)])
+  mixture = library.explain(query, Matching.new(:absolute(0.0)), Thresholds { min_share: 1e-9 })
+  expect mixture.components.size == 2 and mixture.unexplained.is_empty()
+}
+
+test "a fit's amounts and lists scale with the query, and nothing else does" {
+  unit = each(1.0, 1e200, 1e-200)
+  query = [(10.0, 5.0 * unit), (20.0, 4.0 * unit), (30.0, 2.0 * unit)]
+  fit = fit_of([[(10.0, 1.0), (20.0, 1.0)], [(20.0, 1.0), (30.0, 1.0)]], query)
+  expect summary(fit, unit)
+    == "4 x A + 1 x B; unexplained [(10, 1), (30, 1)]; missing [(20, 1)]; misfit 0.2582"
+  expect shares(fit) == [0.6545, 0.1636] and scores(fit) == [0.9487, 0.6325]
+}
+
+test "at every scale, equal shares are in the library's order, and the last is dropped" {
+  unit = F64(each(1..50)) / 7.0
+  entries: List<Peaks> = [
+    [(30.0, 3.0), (40.0, 0.7)],
+    [(10.0, 3.0), (40.0, 0.7)],
+    [(20.0, 3.0), (40.0, 0.7)],
+  ]
+  query = [(10.0, 3.0 * unit), (20.0, 3.0 * unit), (30.0, 3.0 * unit), (40.0, 2.0 * unit)]
+  for most in 1..=3 {
+    expect labels(fit_of(entries, query, Thresholds { max_components: most })) == "ABC"[..most]
+  }
+}
 
 // From 1e-250 to 1e255, so that the faintest peaks keep all their digits.
 fn factor_of(scale: Scale) -> F64 { scale.factor().pow(5.0 / 6.0) }

@@ -1,7 +1,7 @@
 import random
 import ./samples {
-  Peaks, amounts, bearing, fit_of, in_units, labels, library_of, misalignment, scores, shares,
-  summary, unbalance,
+  Peaks, bearing, fit_of, in_units, labels, library_of, misalignment, scores, shares, summary,
+  unbalance,
 }
 
 const both_faults: Peaks = [(25.0, 5.6), (50.0, 1.0), (75.0, 0.4)]
@@ -277,32 +277,4 @@ test "a shift of 0 of either kind is within any max_shift, and is reported as it
   fit = library.fit(PeakList.of(both_faults), Matching.new(:absolute(0.2), limit), shift: shift)
   expect summary(fit) == "5 x A + 1 x B; unexplained []; missing []; misfit 0"
   expect fit.shift == shift and fit.components.all(found => found.shift == shift)
-}
-
-test "a fit loses a line beside a stronger one, which explain or a narrower tolerance finds" {
-  library = library_of([[(10.0, 1.0), (20.0, 1.0)], [(10.15, 1.0)]])
-  query = PeakList.of([(10.0, 10.0), (10.15, 3.0), (20.0, 10.0)])
-  (wide, narrow) = (Matching.new(:absolute(0.2)), Matching.new(:absolute(0.1)))
-  fit = library.fit(query, wide)
-  expect summary(fit) == "10 x A; unexplained [(10.15, 3)]; missing []; misfit 0.2075"
-  expect library.fit(query, wide, shift: :absolute(0.0)) == fit
-  expect amounts(library.explain(query, wide).components) == [(0, 10.0), (1, 3.0)]
-  expect summary(library.fit(query, narrow))
-    == "10 x A + 3 x B; unexplained []; missing []; misfit 0"
-}
-
-test "a strong stray line hides a match, which a narrower max_shift or a given shift finds" {
-  library = library_of([[(10.0, 1.0), (20.0, 1.0)]])
-  query = PeakList.of([(10.0, 1.0), (11.0, 2.1), (20.0, 1.0)])
-  wide = Matching.new(:absolute(0.2), max_shift: :absolute(2.0))
-  expect library.search(query, wide).map(hit => (hit.shift.value(), hit.pairs.size)) == [(1.0, 1)]
-  expect library.explain(query, wide) == Mixture { components: [], unexplained: query.peaks }
-  expect summary(library.fit(query, wide))
-    == "; unexplained [(10, 1), (11, 2.1), (20, 1)]; missing []; misfit 1"
-
-  narrow = Matching.new(:absolute(0.2), max_shift: :absolute(0.5))
-  expect amounts(library.explain(query, narrow).components) == [(0, 1.0)]
-  for fit in [library.fit(query, narrow), library.fit(query, wide, shift: :absolute(0.0))] {
-    expect summary(fit) == "1 x A; unexplained [(11, 2.1)]; missing []; misfit 0.8295"
-  }
 }

@@ -5,7 +5,7 @@ import ./generators { Width, anything }
 import ./library { Library }
 import ./model { standing }
 import ./peak_list { Peak, PeakList }
-import ./samples { Peaks, amounts, bearing, library_of }
+import ./samples { Peaks, amounts, bearing, library_of, shares, summary }
 
 const doublet: Peaks = [(10.0, 1.0), (20.0, 2.0)]
 
@@ -80,6 +80,17 @@ test "candidates predict the same only if their unpaired peaks are at the same p
   library = library_of([[(10.15, 2.0), (position, 1.0)], [(10.0, 2.0), (30.0, 1.0)]])
   fit = library.fit(PeakList.of([(10.0, 5.0)]), Matching.new(:absolute(0.2)))
   expect fit.components.size == count and fit.components.any(found => found.index == 1)
+}
+
+test "two candidates that differ only in where their unpaired peaks are both count in a fit" {
+  library = library_of([[(10.15, 2.0), (30.15, 1.0)], [(10.0, 2.0), (30.0, 1.0)]])
+  (query, matching) = (PeakList.of([(10.0, 5.0)]), Matching.new(:absolute(0.2)))
+  fit = library.fit(query, matching)
+  expect summary(fit)
+    == "1.1111 x A + 1.1111 x B; unexplained [(10, 0.5556)]; "
+      + "missing [(30, 1.1111), (30.15, 1.1111)]; misfit 0.3333"
+  expect shares(fit) == [0.4444, 0.4444]
+  expect amounts(library.explain(query, matching).components) == [(1, 2.5)]
 }
 
 test "a candidate's unpaired peaks at one position predict their sum" {

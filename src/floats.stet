@@ -1,5 +1,4 @@
-// Finds the exact float at which a condition changes, where a formula could be rounded to either
-// side of it.
+// Arithmetic that stays right where a plain formula would overflow, or be rounded the wrong way.
 
 // The lowest float from -most to most that passes a test, given that all those above it pass too.
 // Any guess gives the same answer, but a close one takes fewer tries.
@@ -24,4 +23,11 @@ pub fn lowest_passing(most: F64, guess: F64, passes: fn(F64) -> Bool) -> F64? {
   }
 
   if passing > last { none } else { F64.from_ordered_bits(passing) }
+}
+
+// Halving first avoids an overflow, but among the tiniest floats it can round past either end.
+pub fn halfway(a: F64, b: F64) -> F64 {
+  claim if a.is_finite() and b.is_finite() { a <= result <= b or b <= result <= a }
+
+  (a / 2.0 + b / 2.0).clamp(min(a, b), max(a, b))
 }

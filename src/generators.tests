@@ -32,6 +32,23 @@ pub fn Width.shift_limit(self) -> Distance {
   if @is_relative { :relative(F64(@steps) / 16.0) } else { :absolute(F64(@steps) / 2.0) }
 }
 
+// The steps that positions are measured in. Sums of these round, underflow or overflow.
+pub table Resolution | step: F64 {
+  whole              | 1.0
+  tenths             | 0.1
+  thousandths        | 0.001
+  tiniest            | 5e-324
+  tiny               | 1e-200
+  huge               | 1e150
+  largest            | 8e306
+}
+
+pub fn Resolution.position(self, edit rng: Rng) -> F64 { F64(rng.below(41) - 20) * @step }
+
+pub fn Resolution.distance(self, is_relative: Bool, steps: Int) -> Distance {
+  if is_relative { :relative(F64(steps) / 20.0) } else { :absolute(F64(steps) * @step) }
+}
+
 // A factor for strengths, from anywhere in a float's range.
 pub type Exponent = Int where -300 <= it <= 300
 pub data Scale { digits: u16, exponent: Exponent }

@@ -1,6 +1,6 @@
 import random
 import ./comparison { Matching, compare }
-import ./generators { Sketch, Steps, Width, drawn, random_list }
+import ./generators { Resolution, Sketch, Steps, Width, drawn, random_list }
 import ./model {
   all_pairings, best_score, is_close, length, moved, plain_score, rounding, shifted, tabled_score,
   telling_shifts,
@@ -113,26 +113,9 @@ test "no shift on a fine grid scores better" (a: Sketch, b: Sketch, width: Width
   }
 }
 
-// The steps that positions are measured in. Sums of these round, underflow or overflow.
-table Resolution | step: F64 {
-  whole          | 1.0
-  tenths         | 0.1
-  thousandths    | 0.001
-  tiniest        | 5e-324
-  tiny           | 1e-200
-  huge           | 1e150
-  largest        | 8e306
-}
-
 fn stepped_list(edit rng: random.Rng, resolution: Resolution) -> PeakList {
   size = 1 + rng.below(12)
   PeakList.of(List.filled_by(size, _ => (resolution.position(edit rng), rng.float())))
-}
-
-fn Resolution.position(self, edit rng: random.Rng) -> F64 { F64(rng.below(41) - 20) * @step }
-
-fn Resolution.distance(self, is_relative: Bool, steps: Int) -> Distance {
-  if is_relative { :relative(F64(steps) / 20.0) } else { :absolute(F64(steps) * @step) }
 }
 
 // Everything is a whole number of steps, so many pairs are right at the edge of the tolerance.
@@ -166,20 +149,6 @@ fn expect_no_better_step(seed: u32, width: Width, most: Width) {
   }
 }
 
-test "a pair's interval of shifts is exact to the last bit" (seed: u32, width: Width, most: Width) {
-  var rng = random.new(seed)
-  for resolution in Resolution.all {
-    (target, position) = (resolution.position(edit rng), resolution.position(edit rng))
-    tolerance = resolution.distance(width.is_relative, width.steps)
-    limit = resolution.distance(most.is_relative, most.steps)
-    (low, high) = shifts_that_pair(target, position, reach(tolerance, target), limit) else continue
-    for value in [low.nextafter(-limit.value()), low, high, high.nextafter(limit.value())] {
-      is_paired = is_close(tolerance, target, moved(position, limit.with_value(value)))
-      expect is_paired == (low <= value <= high)
-    }
-  }
-}
-
 // A query and an entry, with positions from -10 to 20. Ties come from making all strengths equal.
 fn random_lists(
   edit rng: random.Rng,
@@ -204,8 +173,8 @@ test "in crowded lists, the bounds never rule out the best span" (
   (query, entry) = random_lists(edit rng, fewest: 15, most: 15)
   (tolerance, limit) = (width.distance(), most.shift_limit())
   found = best_shifted_pairing(query, entry, tolerance, limit)
-  for span in spans_between(edges(query, entry, tolerance, limit)) {
-    shift = limit.with_value(halfway(span.low, span.high))
+  for span in spans_of(query, entry, tolerance, limit) {
+    shift = span.middle(limit)
     expect best_pairing(query, entry, tolerance, shift).agreement <= found.agreement
   }
 }
@@ -219,7 +188,7 @@ test "halving groups of spans finds the same merit as trying every span" (
   var rng = random.new(seed)
   (query, entry) = random_lists(edit rng, fewest: 21, most: 60, has_ties: has_ties)
   (tolerance, limit) = (narrowed(width, edit rng), most.shift_limit())
-  spans = spans_between(edges(query, entry, tolerance, limit))
+  spans = spans_of(query, entry, tolerance, limit)
   merits = spans.map(span => {
     span.merit(best_pairing(query, entry, tolerance, span.middle(limit)).agreement)
   })

@@ -193,7 +193,7 @@ test "halving groups of spans finds the same merit as trying every span" (
     span.merit(best_pairing(query, entry, tolerance, span.middle(limit)).agreement)
   })
 
-  expected = merits.max() else return
+  expected = merits.max_by(merit => (merit.agreement, -merit.least_shift)) else return
   expect greatest_merit(query, entry, tolerance, limit, spans, known: merits[0]) == expected
 }
 

@@ -17,10 +17,21 @@ pub fn Span.least_shift(self) -> F64 { max(max(@low, -@high), 0.0) }
 
 pub fn Span.middle(self, kind: Distance) -> Distance { kind.with_value(halfway(@low, @high)) }
 
-// A pairing's agreement, and then the least shift that it needs, negated. The greater merit wins.
-pub type Merit = (i128, F64)
+// What pairings at different shifts are judged by.
+pub data Merit { agreement: i128, least_shift: F64 }
 
-pub fn Span.merit(self, agreement: i128) -> Merit { (agreement, -@least_shift()) }
+pub fn Merit.beats(self, other: Merit) -> Bool {
+  @agreement > other.agreement
+    or (@agreement == other.agreement and @least_shift < other.least_shift)
+}
+
+// The merit of a pairing in this span.
+pub fn Span.merit(self, agreement: i128) -> Merit {
+  Merit { agreement, least_shift: @least_shift() }
+}
+
+// No pairing in this span has more merit.
+pub fn Span.promise(self) -> Merit { @merit(@bound) }
 
 // They're in order of shift.
 pub fn spans_of(

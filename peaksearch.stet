@@ -3,6 +3,7 @@
 pub module
 
 import ./src/comparison
+import ./src/component
 import ./src/distance
 import ./src/library
 import ./src/pairing
@@ -28,13 +29,13 @@ pub type Library = library.Library
 pub type Entry = library.Entry
 pub type Hit = library.Hit
 
-// What `Library.explain` takes, returns and fails with.
-pub type Thresholds = library.Thresholds
-pub type Mixture = library.Mixture
-pub type Component = library.Component
-pub type CantExplain = library.CantExplain
+// What `Library.explain` and `Library.fit` both take, find and fail with.
+pub type Thresholds = component.Thresholds
+pub type Component = component.Component
+pub type CantExplain = component.CantExplain
 
-// What `Library.fit` returns. It also takes Thresholds, and fails with CantExplain.
+// What each of them returns.
+pub type Mixture = library.Mixture
 pub type Fit = library.Fit
 
 // What `compare` found.

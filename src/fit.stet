@@ -110,10 +110,6 @@ fn Library.fit_at(
   Fit { shift, components, unexplained, missing: overlay.missing(), misfit: overlay.misfit() }
 }
 
-fn Thresholds.admit(self, score: F64, coverage: F64) -> Bool {
-  meets(score, @min_score) and meets(coverage, @min_coverage)
-}
-
 fn Library.leading_shift(
   self,
   query: PeakList,
@@ -123,8 +119,8 @@ fn Library.leading_shift(
   claim if result is some(shift) { is_allowed_shift(shift, matching.max_shift) }
 
   for hit in @search(query, matching) {
-    coverage = coverage_of(@entries[hit.index].list, hit.pairs)
-    if thresholds.admit(hit.score, coverage) { return hit.shift }
+    entry = @entries[hit.index].list
+    if thresholds.admitted_coverage(hit.score, entry, hit.pairs) is not none { return hit.shift }
   }
 
   none
@@ -143,15 +139,15 @@ fn Library.candidates(
   claim every found in result {
     is_fair_component(found, @entries, query, matching)
       and is_best_at(shift, found, @entries, query, matching)
-      and thresholds.admit(found.score, found.coverage)
+      and meets(found.score, thresholds.min_score)
+      and meets(found.coverage, thresholds.min_coverage)
   }
 
   var candidates = List<Component>()
   for index, entry in @entries {
     Comparison { score, pairs, .. } = compare_at(query, entry.list, matching, shift)
     if pairs.is_empty() { continue }
-    coverage = coverage_of(entry.list, pairs)
-    if not thresholds.admit(score, coverage) { continue }
+    coverage = thresholds.admitted_coverage(score, entry.list, pairs) else continue
     label = entry.label
     candidates.push(Component {
       label,

@@ -3,12 +3,13 @@
 // `compare` and `search`, which have models of their own.
 import random
 import ./comparison { Matching, compare }
+import ./component { Component, Thresholds }
 import ./distance { Distance }
 import ./generators {
   Blend, Sketch, Width, anything, blend, delicate_strength, drawn, drawn_library, drawn_thresholds,
   partly_vanishing, whole_strength,
 }
-import ./library { Component, Fit, Library, Thresholds }
+import ./library { Fit, Library }
 import ./model { is_good, is_same_match, length, moved, plain_distance, plain_score, shifted }
 import ./pairing { Pair }
 import ./peak_list { Peak, PeakList }

@@ -1,7 +1,8 @@
 // Generated inputs for the tests: lists, libraries, mixtures, tolerances and thresholds.
 import random { Rng }
+import ./component { Thresholds }
 import ./distance { Distance }
-import ./library { Library, Thresholds }
+import ./library { Library }
 import ./peak_list { PeakList }
 import ./samples { Peaks, library_of }
 

@@ -3,6 +3,7 @@
 part fit, mixture
 
 import ./comparison { Comparison, Matching, TotalDistance, compare, compare_at, total_distance }
+import ./component { CantExplain, Component, Thresholds, fits_in_float, meets }
 import ./distance { Distance }
 import ./overlay { Layer, Overlay, distinct_layers }
 import ./pairing { Pair }

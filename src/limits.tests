@@ -1,6 +1,7 @@
 // The limits that README.md warns of, and what it says to do about each.
 import ./comparison { Matching }
-import ./library { Mixture, Thresholds }
+import ./component { Thresholds }
+import ./library { Mixture }
 import ./peak_list { PeakList }
 import ./samples { amounts, in_units, library_of, shares, summary }
 

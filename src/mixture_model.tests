@@ -1,7 +1,8 @@
 // A plain model of one step of `explain`, written from README.md and NOTES.md. Pairings can tie, so
 // it takes its pairs from `compare`, which has a model of its own.
 import ./comparison { Matching, compare }
-import ./library { Component, Library, Thresholds }
+import ./component { Component, Thresholds }
+import ./library { Library }
 import ./model { plain_score }
 import ./pairing { Pair }
 import ./peak_list { Peak, PeakList }

@@ -1,9 +1,10 @@
 // Slow models of pairing, ranking and good matches, written from README.md and NOTES.md. None calls
 // the code that it checks.
 import ./comparison { Matching, compare }
+import ./component { Component, Thresholds }
 import ./distance { Distance }
 import ./generators { Sketch, Width, drawn }
-import ./library { Component, Library, Thresholds }
+import ./library { Library }
 import ./pairing { Pair }
 import ./peak_list { PeakList }
 

@@ -2,8 +2,9 @@
 // that they judge.
 
 import ./comparison { Matching }
+import ./component { Component, Thresholds }
 import ./distance { Distance }
-import ./library { Component, Entry, Hit, Thresholds }
+import ./library { Entry, Hit }
 import ./pairing { Pair }
 import ./peak_list { Peak, PeakList }
 

@@ -1,6 +1,7 @@
 // Helpers for tests that spell out their peaks, and the answers that they expect.
 import ./comparison { Matching }
-import ./library { Component, Fit, Library, Thresholds }
+import ./component { Component, Thresholds }
+import ./library { Fit, Library }
 import ./peak_list { Peak, PeakList }
 
 // Each peak is (position, strength).

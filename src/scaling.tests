@@ -1,11 +1,12 @@
 // Scales a query's strengths, for `compare`, `search`, `explain` and `fit`. Whole strengths come
 // first, and then those in which rounding matters: faint peaks beside strong ones, and near ties.
 import ./comparison { Matching, compare }
+import ./component { CantExplain, Thresholds }
 import ./generators {
   Blend, Scale, Sketch, Width, anything, blend, delicate_strength, drawn, drawn_library,
   drawn_thresholds, whole_strength,
 }
-import ./library { CantExplain, Library, Thresholds }
+import ./library { Library }
 import ./mixture_model { subtracted }
 import ./model { plain_score, rounding, tabled_score }
 import ./peak_list { PeakList, greatest_strength }

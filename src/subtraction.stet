@@ -1,6 +1,7 @@
 // Works out how much of an entry a query holds, and takes that much away.
 
-import ./library { Component, Entry }
+import ./component { Component }
+import ./library { Entry }
 import ./pairing { Pair }
 import ./peak_list { Peak, PeakList, greatest_strength }
 import ./rules { are_subtracted, has_lost, is_paired, is_remainder_of, keeps_unpaired }

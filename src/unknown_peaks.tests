@@ -1,10 +1,11 @@
 // Explains queries that have a strong peak which no entry has, such as mains hum or a solvent line.
 import random { Rng }
 import ./comparison { Matching }
+import ./component { Component, Thresholds }
 import ./generators {
   Blend, Place, Width, blend, delicate_strength, measured_strength, whole_strength,
 }
-import ./library { Component, Library, Mixture, Thresholds }
+import ./library { Library, Mixture }
 import ./mixture_model { subtracted }
 import ./model { length, rounding }
 import ./pairing { Pair }

@@ -37,7 +37,7 @@ internal fn Thresholds.are_fractions(self) -> Bool {
 // The fraction of the entry that's paired, or none if a match misses `min_score` or `min_coverage`.
 internal fn Thresholds.admitted_coverage(self, score: F64, entry: PeakList, pairs: [Pair]) -> F64? {
   if not meets(score, @min_score) { return none }
-  coverage = entry.fraction_in(pairs.map(pair => entry.peaks[pair.entry]))
+  coverage = entry.fraction_in(pairs.map(pair => entry.peaks[pair.entry].strength))
   if meets(coverage, @min_coverage) { coverage } else { none }
 }
 

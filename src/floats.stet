@@ -31,3 +31,10 @@ pub fn halfway(a: F64, b: F64) -> F64 {
 
   (a / 2.0 + b / 2.0).clamp(min(a, b), max(a, b))
 }
+
+// A ratio as its exponent and its mantissa, which keep their order where a float would overflow.
+pub fn unbounded_ratio(a: F64, b: F64) -> (Int, F64) {
+  (top, bottom) = (a.frexp(), b.frexp())
+  (mantissa, carry) = (top.0 / bottom.0).frexp()
+  (top.1 - bottom.1 + carry, mantissa)
+}

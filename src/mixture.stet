@@ -115,7 +115,7 @@ fn Library.first_good_step(
     }
 
     left = subtract(query, before, entry, pairs, amount)
-    share = share_removed(query, before, left)
+    share = share_removed(query, before, left, pairs)
     if not meets(share, thresholds.min_share) { continue }
     component = Component { label, index, amount, score, coverage, share, shift, pairs }
     return Step { component, left }

@@ -5,10 +5,11 @@
 
 import graph { UnionFind }
 import ./distance { Distance }
+import ./floats { unbounded_ratio }
 import ./least_squares { Equation, Solver, Term }
 import ./pairing { Pair }
 import ./peak_list { Peak, PeakList, greatest_strength }
-import ./subtraction { is_over_cutoffs, unbounded_ratio }
+import ./subtraction { is_over_cutoffs }
 
 // An entry's peaks, and their pairs with the query's.
 pub data Layer { peaks: [Peak], pairs: [Pair] }

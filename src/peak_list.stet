@@ -77,11 +77,11 @@ pub fn greatest_strength(peaks: [Peak]) -> F64 {
   peaks.max_by(peak => peak.strength)?.strength else 0.0
 }
 
-// What fraction of the list's total strength some peaks have.
-internal fn PeakList.fraction_in(self, some_peaks: [Peak]) -> F64 {
+// What fraction of the list's total strength some strengths add up to.
+internal fn PeakList.fraction_in(self, strengths: [F64]) -> F64 {
   // Dividing by the strongest keeps the sums from overflowing.
   strongest = greatest_strength(@peaks)
-  some_peaks.sum(peak => peak.strength / strongest) / @peaks.sum(peak => peak.strength / strongest)
+  strengths.sum(strength => strength / strongest) / @peaks.sum(peak => peak.strength / strongest)
 }
 
 fn weights_of(peaks: [Peak]) -> List<Weight> {

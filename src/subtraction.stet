@@ -1,6 +1,7 @@
 // Works out how much of an entry a query holds, and takes that much away.
 
 import ./component { Component }
+import ./floats { unbounded_ratio }
 import ./library { Entry }
 import ./pairing { Pair }
 import ./peak_list { Peak, PeakList, greatest_strength }
@@ -14,12 +15,11 @@ pub fn fitted_amount(query: PeakList, entry: PeakList, pairs: [Pair]) -> F64 {
 }
 
 // The part of each paired peak that the fitted amount explains, even if no float holds that amount.
-pub fn explained_parts(query: PeakList, entry: PeakList, pairs: [Pair]) -> List<Peak> {
+pub fn explained_parts(query: PeakList, entry: PeakList, pairs: [Pair]) -> List<F64> {
   median = median_pair(query, entry, pairs)
   pairs.map(pair => {
     proportion = entry.peaks[pair.entry].strength / entry.peaks[median.entry].strength
-    peak = query.peaks[pair.query]
-    Peak { ..peak, strength: min(peak.strength, query.peaks[median.query].strength * proportion) }
+    min(query.peaks[pair.query].strength, query.peaks[median.query].strength * proportion)
   })
 }
 
@@ -48,13 +48,6 @@ fn median_pair(query: PeakList, entry: PeakList, pairs: [Pair]) -> Pair {
 }
 
 data Vote { pair: Pair, ratio: (Int, F64), weight: F64 }
-
-// A ratio as its exponent and its mantissa, which keep their order where a float would overflow.
-pub fn unbounded_ratio(a: F64, b: F64) -> (Int, F64) {
-  (top, bottom) = (a.frexp(), b.frexp())
-  (mantissa, carry) = (top.0 / bottom.0).frexp()
-  (top.1 - bottom.1 + carry, mantissa)
-}
 
 // Takes an amount of the entry from the paired peaks of `before`, which is what's left of the
 // query.
@@ -181,15 +174,9 @@ fn remainder(strength: F64, taken: F64, strongest: F64) -> F64 {
   if is_over_cutoffs(left, strength, strongest) { left } else { 0.0 }
 }
 
-// The fraction of a query's total strength that went between two stages of subtracting from it.
-pub fn share_removed(query: PeakList, before: PeakList, after: PeakList) -> F64 {
-  // Dividing by the strongest keeps the sums from overflowing.
-  strongest = greatest_strength(query.peaks)
-  var removed = 0.0, total = 0.0
-  for index, peak in query.peaks {
-    removed += (before.peaks[index].strength - after.peaks[index].strength) / strongest
-    total += peak.strength / strongest
-  }
-
-  removed / total
+// The fraction of a query's total strength that was taken from the paired peaks, in one step.
+pub fn share_removed(query: PeakList, before: PeakList, after: PeakList, pairs: [Pair]) -> F64 {
+  query.fraction_in(pairs.map(pair => {
+    before.peaks[pair.query].strength - after.peaks[pair.query].strength
+  }))
 }

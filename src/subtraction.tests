@@ -31,7 +31,7 @@ test "subtraction stops at 0, and leaves unpaired peaks alone" {
   query = with_strengths([5.0, 1.0, 2.0])
   left = subtract(query, query, with_strengths([1.0, 1.0, 1.0]), first_pairs(2), 3.0)
   expect left.peaks == with_strengths([2.0, 0.0, 2.0]).peaks
-  expect share_removed(query, query, left).is_near(0.5, 1e-15)
+  expect share_removed(query, query, left, first_pairs(2)).is_near(0.5, 1e-15)
 }
 
 test "rounding error isn't left behind as a peak, but a faint remainder is" {
@@ -50,5 +50,5 @@ test "the largest strengths can be subtracted" {
   query = with_strengths([1.5e308, 1.5e308])
   left = subtract(query, query, query, first_pairs(1), 4.0)
   expect left.peaks == with_strengths([0.0, 1.5e308]).peaks
-  expect share_removed(query, query, left) == 0.5
+  expect share_removed(query, query, left, first_pairs(1)) == 0.5
 }

@@ -56,14 +56,8 @@ pub fn Library.fit(
     every peak in result.missing { peak.strength > 0.0 }
   }
 
-  // What's left has one peak for each of the query's, so none is reported twice or lost.
   claim if succeeds {
-    any rest: PeakList {
-      identical(result.unexplained, rest.peaks.filter(peak => peak.strength > 0.0))
-        and is_remainder_of(rest.peaks, query.peaks)
-        and keeps_unpaired(rest.peaks, query.peaks, result.components)
-        and are_subtracted(rest.peaks, query.peaks, result.components, @entries)
-    }
+    is_left_over(result.unexplained, query, result.components, @entries)
   }
 
   // A fit at one shift is the same whether that was found or given.

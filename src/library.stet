@@ -10,8 +10,8 @@ import ./pairing { Pair }
 import ./peak_list { Peak, PeakList }
 import ./rules {
   are_by_share, are_different_entries, are_ranked, are_subtracted, distance_of, is_allowed_shift,
-  is_best_at, is_fair_component, is_fair_pairing, is_good_match, is_paired, is_remainder_of,
-  is_within_limit, keeps_unpaired, outranks,
+  is_best_at, is_fair_component, is_fair_pairing, is_good_match, is_left_over, is_paired,
+  is_remainder_of, is_within_limit, keeps_unpaired, outranks,
 }
 import ./subtraction { explained_parts, fitted_amount, share_removed, subtract, subtract_together }
 

@@ -31,21 +31,7 @@ pub fn Library.explain(
   claim if succeeds { are_different_entries(result.components) }
   claim if succeeds and thresholds.max_components is some(most) { result.components.size <= most }
   claim if succeeds {
-    every peak in result.unexplained {
-      any source in query.peaks {
-        peak.position == source.position and 0.0 < peak.strength <= source.strength
-      }
-    }
-  }
-
-  // What's left has one peak for each of the query's, so none is reported twice or lost.
-  claim if succeeds {
-    any rest: PeakList {
-      identical(result.unexplained, rest.peaks.filter(peak => peak.strength > 0.0))
-        and is_remainder_of(rest.peaks, query.peaks)
-        and keeps_unpaired(rest.peaks, query.peaks, result.components)
-        and are_subtracted(rest.peaks, query.peaks, result.components, @entries)
-    }
+    is_left_over(result.unexplained, query, result.components, @entries)
   }
 
   if not thresholds.are_fractions() { fail :bad_threshold }

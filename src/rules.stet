@@ -192,6 +192,22 @@ pub spec fn are_by_share(components: [Component]) -> Bool {
   }
 }
 
+// The unexplained peaks are those that have any strength, once the components are subtracted.
+// What's left has one peak for each of the query's, so none is reported twice or lost.
+pub spec fn is_left_over(
+  unexplained: [Peak],
+  query: PeakList,
+  components: [Component],
+  entries: [Entry],
+) -> Bool {
+  any rest: PeakList {
+    identical(unexplained, rest.peaks.filter(peak => peak.strength > 0.0))
+      and is_remainder_of(rest.peaks, query.peaks)
+      and keeps_unpaired(rest.peaks, query.peaks, components)
+      and are_subtracted(rest.peaks, query.peaks, components, entries)
+  }
+}
+
 // Each peak is where it was, and is neither stronger than it was nor negative.
 pub spec fn is_remainder_of(after: [Peak], before: [Peak]) -> Bool {
   after.size == before.size and every at in 0..after.size {

@@ -3,9 +3,7 @@
 import ./distance { Distance, is_length, is_shift_limit }
 import ./pairing { Pair, best_pairing }
 import ./peak_list { PeakList }
-import ./rules {
-  agreement_of, gap_of, is_allowed_shift, is_fair_pairing, is_unbeaten, is_within_limit,
-}
+import ./rules { agreement_of, is_allowed_shift, is_fair_pairing, is_unbeaten, is_within_limit }
 import ./shifting { best_shifted_pairing }
 
 // The rules for pairing peaks.
@@ -98,38 +96,6 @@ pub fn compare_at(
 
   found = best_pairing(query, entry, matching.tolerance, shift)
   Comparison { score: cosine(found.agreement, query, entry), shift, pairs: found.pairs }
-}
-
-// The total distance between paired peaks, after a shift. The second number is 0 unless that total
-// overflows, and then it's the total in a larger unit, so that those compare too.
-pub type TotalDistance = (F64, F64)
-
-pub fn total_distance(
-  query: PeakList,
-  entry: PeakList,
-  pairs: [Pair],
-  shift: Distance,
-) -> TotalDistance {
-  claim identical(result.0, pairs.sum(pair => gap_of(pair, query, entry, shift)))
-  claim if pairs.all(pair => gap_of(pair, query, entry, shift) >= 0.0) {
-    result.0 >= 0.0 and result.1 >= 0.0
-  }
-
-  claim if result.0.is_finite() { result.1 == 0.0 }
-
-  var total = 0.0, shrunk = 0.0
-  for done, pair in pairs {
-    invariant identical(total, pairs[..done].sum(other => gap_of(other, query, entry, shift)))
-    invariant if pairs.all(other => gap_of(other, query, entry, shift) >= 0.0) {
-      total >= 0.0 and shrunk >= 0.0
-    }
-
-    gap = (query.peaks[pair.query].position - shift.move(entry.peaks[pair.entry].position)).abs()
-    total += gap
-    shrunk += gap * 1e-20
-  }
-
-  (total, if total.is_finite() { 0.0 } else { shrunk })
 }
 
 fn cosine(agreement: Int, query: PeakList, entry: PeakList) -> F64 {

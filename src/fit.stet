@@ -169,7 +169,7 @@ fn Library.closest_of_each_kind(
   shift: Distance,
 ) -> Set<Size> {
   closest_first = candidates.sorted_by(found => {
-    (total_distance(query, @entries[found.index].list, found.pairs, shift), found.index)
+    (TotalGap.of(query, @entries[found.index].list, found.pairs, shift), found.index)
   })
 
   Set.of(distinct_layers(query, @layers(closest_first), shift).map(at => closest_first[at].index))

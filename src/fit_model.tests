@@ -10,7 +10,7 @@ import ./generators {
   partly_vanishing, whole_strength,
 }
 import ./library { Fit, Library }
-import ./model { is_good, is_same_match, length, moved, plain_distance, plain_score, shifted }
+import ./model { is_good, is_same_match, length, moved, plain_total_gap, plain_score, shifted }
 import ./pairing { Pair }
 import ./peak_list { Peak, PeakList }
 
@@ -38,12 +38,12 @@ fn Blend.candidates(
 
   candidates.filter(found => {
     alike = candidates.filter(other => @predict_alike(found, other))
-    alike.min_by(other => (@distance(other), other.index))?.index == found.index
+    alike.min_by(other => (@total_gap(other), other.index))?.index == found.index
   })
 }
 
-fn Blend.distance(self, found: Component) -> F64 {
-  plain_distance(@query, @library.entries[found.index].list, found.pairs, found.shift)
+fn Blend.total_gap(self, found: Component) -> F64 {
+  plain_total_gap(@query, @library.entries[found.index].list, found.pairs, found.shift)
 }
 
 // Whether they predict the same at every spot, apart from one factor. Whole strengths round

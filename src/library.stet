@@ -2,18 +2,19 @@
 
 part fit, mixture
 
-import ./comparison { Comparison, Matching, TotalDistance, compare, compare_at, total_distance }
+import ./comparison { Comparison, Matching, compare, compare_at }
 import ./component { CantExplain, Component, Thresholds, fits_in_float, meets }
 import ./distance { Distance }
 import ./overlay { Layer, Overlay, distinct_layers }
 import ./pairing { Pair }
 import ./peak_list { Peak, PeakList }
 import ./rules {
-  are_by_share, are_different_entries, are_ranked, are_subtracted, distance_of, is_allowed_shift,
-  is_best_at, is_fair_component, is_fair_pairing, is_good_match, is_left_over, is_paired,
-  is_remainder_of, is_within_limit, keeps_unpaired, outranks,
+  are_by_share, are_different_entries, are_ranked, are_subtracted, is_allowed_shift, is_best_at,
+  is_fair_component, is_fair_hit, is_good_match, is_left_over, is_paired, is_remainder_of,
+  is_within_limit, keeps_unpaired, outranks, total_gap_of,
 }
 import ./subtraction { explained_parts, fitted_amount, share_removed, subtract, subtract_together }
+import ./total_gap { TotalGap }
 
 pub data Entry { label: Text, list: PeakList }
 pub type Library { pub readonly entries: List<Entry> }
@@ -38,30 +39,11 @@ spec fn Hit.reports(self, found: Comparison) -> Bool {
   @score == found.score and identical(@shift, found.shift) and @pairs == found.pairs
 }
 
-// The hit's entry has its true distance in the list, and neither part of that is a NaN.
-spec fn Hit.is_measured(
-  self,
-  distances: [TotalDistance],
-  query: PeakList,
-  entries: [Entry],
-) -> Bool {
-  (total, overflow) = distances.get(@index) else return false
-  total == distance_of(self, query, entries)
-    and total >= 0.0
-    and overflow >= 0.0
-    and (overflow == 0.0 or not total.is_finite())
-}
-
 // Returns the entries that pair with any of the query's peaks, best first, or just the `top` few.
 // Of equal scores, the lesser shift comes first, then the closer pairs, and then the first added.
 pub fn Library.search(self, query: PeakList, matching: Matching, top: Size? = none) -> List<Hit> {
   claim every hit in result {
-    @entries.get(hit.index) is some(entry)
-      and hit.label == entry.label
-      and 0.0 < hit.score <= 1.0
-      and hit.pairs.size > 0
-      and is_fair_pairing(hit.pairs, hit.shift, query, entry.list, matching)
-      and is_allowed_shift(hit.shift, matching.max_shift)
+    is_fair_hit(hit, @entries, query, matching) and is_allowed_shift(hit.shift, matching.max_shift)
   }
 
   claim every hit in result {
@@ -80,44 +62,76 @@ pub fn Library.search(self, query: PeakList, matching: Matching, top: Size? = no
       or (top == result.size and result.all(hit => outranks(hit, own, query, @entries)))
   }
 
-  // A distance is quickest to work out while its entry's peaks are still in the cache.
-  var hits = List<Hit>(), distances = List<TotalDistance>()
+  var contenders = List<Contender>()
+  contenders.reserve(@entries.size)
   for index, entry in @entries {
-    invariant distances.size == index
+    invariant every at, contender in contenders {
+      contender.hit.index < index
+        and every earlier in 0..at { contenders[earlier].hit.index < contender.hit.index }
+    }
+
+    invariant every contender in contenders {
+      is_fair_hit(contender.hit, @entries, query, matching)
+        and is_allowed_shift(contender.hit.shift, matching.max_shift)
+        and contender.hit.reports(compare(query, @entries[contender.hit.index].list, matching))
+    }
+
     invariant every done in 0..index {
       compare(query, @entries[done].list, matching).pairs.is_empty()
-        or hits.any(hit => hit.index == done)
+        or contenders.any(contender => contender.hit.index == done)
     }
 
     Comparison { score, shift, pairs } = compare(query, entry.list, matching)
-    distances.push(total_distance(query, entry.list, pairs, shift))
-    if not pairs.is_empty() {
-      hits.push(Hit { label: entry.label, index, score, shift, pairs })
-    }
+    if pairs.is_empty() { continue }
+
+    // The gap is quickest to work out now, while the entry's peaks are still in the cache.
+    gap = TotalGap.of(query, entry.list, pairs, shift)
+    contenders.push(Contender { hit: Hit { label: entry.label, index, score, shift, pairs }, gap })
   }
 
-  @rank(edit hits, query, distances)
+  @rank(edit contenders, query)
+  var hits = hits_of(contenders)
   if top is some(count) { hits.truncate(count) }
   hits
 }
 
-// `distances` has one for each entry.
-fn Library.rank(self, edit hits: List<Hit>, query: PeakList, distances: [TotalDistance]) {
-  proved require every hit in hits {
-    hit.score > 0.0
-      and hit.shift.value().is_finite()
-      and hit.is_measured(distances, query, @entries)
+// A hit, with the total gap that may settle a tie.
+data Contender { hit: Hit, gap: TotalGap }
+
+fn Contender.beats(self, other: Contender) -> Bool {
+  if @hit.score != other.hit.score { return @hit.score > other.hit.score }
+  (@hit.shift.value().abs(), @gap, @hit.index)
+    < (other.hit.shift.value().abs(), other.gap, other.hit.index)
+}
+
+// It has the hit's true gap, and none of the numbers that it's ranked by is a NaN.
+spec fn Contender.can_be_ranked(self, query: PeakList, entries: [Entry]) -> Bool {
+  @hit.score > 0.0
+    and @hit.shift.value().is_finite()
+    and @gap.sum == total_gap_of(@hit, query, entries)
+    and @gap.sum >= 0.0
+    and @gap.scaled_sum >= 0.0
+    and (@gap.scaled_sum == 0.0 or not @gap.sum.is_finite())
+}
+
+fn Library.rank(self, edit contenders: List<Contender>, query: PeakList) {
+  proved require every contender in contenders { contender.can_be_ranked(query, @entries) }
+  proved require every later in 0..contenders.size {
+    every earlier in 0..later { contenders[earlier].hit.index != contenders[later].hit.index }
   }
 
-  proved require every later in 0..hits.size {
-    every earlier in 0..later { hits[earlier].index != hits[later].index }
-  }
+  claim is_permutation(contenders, old contenders)
+  claim are_ranked(contenders.map(contender => contender.hit), query, @entries)
 
-  claim are_ranked(hits, query, @entries) and is_permutation(hits, old hits)
+  contenders.sort_with((a, b) => a.beats(b))
+}
 
-  hits.sort_with((a, b) => {
-    if a.score != b.score { return a.score > b.score }
-    (a.shift.value().abs(), distances[a.index], a.index)
-      < (b.shift.value().abs(), distances[b.index], b.index)
-  })
+// This moves each hit, where `map` would copy its label and its pairs.
+fn hits_of(take contenders: List<Contender>) -> List<Hit> {
+  claim identical(result, (old contenders).map(contender => contender.hit))
+
+  var hits = List<Hit>()
+  hits.reserve(contenders.size)
+  for contender in take contenders { hits.push(take contender.hit) }
+  hits
 }

@@ -49,8 +49,8 @@ pub fn plain_score(query: PeakList, entry: PeakList, pairs: [Pair]) -> F64 {
   as_cosine(dot, query, entry)
 }
 
-// The total distance between the paired peaks, after a shift.
-pub fn plain_distance(query: PeakList, entry: PeakList, pairs: [Pair], shift: Distance) -> F64 {
+// The sum of the gaps between the paired peaks, after a shift.
+pub fn plain_total_gap(query: PeakList, entry: PeakList, pairs: [Pair], shift: Distance) -> F64 {
   pairs.sum(pair => {
     (query.peaks[pair.query].position - moved(entry.peaks[pair.entry].position, shift)).abs()
   })
@@ -127,8 +127,8 @@ pub fn standing(
 ) -> (F64, F64, F64, Size) {
   entry = library.entries[index].list
   found = compare(query, entry, matching)
-  distance = plain_distance(query, entry, found.pairs, found.shift)
-  (-found.score, found.shift.value().abs(), distance, index)
+  total_gap = plain_total_gap(query, entry, found.pairs, found.shift)
+  (-found.score, found.shift.value().abs(), total_gap, index)
 }
 
 pub fn is_good(found: Component, thresholds: Thresholds) -> Bool {

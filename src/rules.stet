@@ -113,6 +113,14 @@ pub spec fn is_unbeaten(
   }
 }
 
+pub spec fn is_fair_hit(hit: Hit, entries: [Entry], query: PeakList, matching: Matching) -> Bool {
+  entries.get(hit.index) is some(entry)
+    and hit.label == entry.label
+    and 0.0 < hit.score <= 1.0
+    and hit.pairs.size > 0
+    and is_fair_pairing(hit.pairs, hit.shift, query, entry.list, matching)
+}
+
 // The best come first, and no entry comes twice.
 pub spec fn are_ranked(hits: [Hit], query: PeakList, entries: [Entry]) -> Bool {
   every later in 0..hits.size {
@@ -123,19 +131,19 @@ pub spec fn are_ranked(hits: [Hit], query: PeakList, entries: [Entry]) -> Bool {
   }
 }
 
-// The library's order decides only if the scores, the shifts' sizes and the distances are all
-// equal. Two distances that are both too great for a float aren't judged here.
+// The library's order decides only if the scores, the shifts' sizes and the total gaps are all
+// equal. Two total gaps that are both too great for a float aren't judged here.
 pub spec fn outranks(a: Hit, b: Hit, query: PeakList, entries: [Entry]) -> Bool {
   if a.score != b.score { return a.score > b.score }
   (our_shift, their_shift) = (a.shift.value().abs(), b.shift.value().abs())
   if our_shift != their_shift { return our_shift < their_shift }
-  (ours, theirs) = (distance_of(a, query, entries), distance_of(b, query, entries))
+  (ours, theirs) = (total_gap_of(a, query, entries), total_gap_of(b, query, entries))
   if ours != theirs { return ours < theirs }
   ours == F64.infinity() or a.index < b.index
 }
 
-// The total distance between a hit's paired peaks, after its shift.
-pub spec fn distance_of(hit: Hit, query: PeakList, entries: [Entry]) -> F64 {
+// The sum of the gaps between a hit's paired peaks, after its shift.
+pub spec fn total_gap_of(hit: Hit, query: PeakList, entries: [Entry]) -> F64 {
   entry = entries.get(hit.index) else return 0.0
   hit.pairs.sum(pair => gap_of(pair, query, entry.list, hit.shift))
 }

@@ -67,7 +67,7 @@ test "of two entries that are equally close, the first added wins" {
   expect amounts(library.fit(query, matching).components, places: 4) == [(0, 1.0)]
 }
 
-test "distances are told apart at both ends of a float's range" {
+test "total gaps are told apart at both ends of a float's range" {
   (far, near) = each((1.7e308, 1.6e308), (1e-323, 5e-324))
   library = library_of([[(-far, 1.0), (far, 1.0)], [(-near, 1.0), (near, 1.0)]])
   (query, matching) = (PeakList.of([(0.0, 1.0), (0.0, 1.0)]), Matching.new(:absolute(far)))
@@ -106,7 +106,7 @@ test "a closer candidate doesn't displace one whose strengths differ by more tha
 }
 
 // Measurements of one pattern, each in its own units. Their peaks are up to 6/64 from the
-// pattern's, so distances often tie. Some are so faint that a change of units rounds most of their
+// pattern's, so total gaps often tie. Some are so faint that a change of units rounds most of their
 // digits.
 fn neighbors(edit rng: Rng) -> Library {
   pattern = List.filled_by(1 + rng.below(4), at => {
@@ -121,7 +121,7 @@ fn neighbors(edit rng: Rng) -> Library {
   }))
 }
 
-test "neighbors rank by score, shift and distance, and only then by their order" (
+test "neighbors rank by score, shift and total gap, and only then by their order" (
   seed: u32,
   limit: Width,
 ) {

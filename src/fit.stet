@@ -73,27 +73,38 @@ pub fn Library.fit(
 
   if not thresholds.are_fractions() { fail :bad_threshold }
   if shift is some(given) and not matching.allows(given) { fail :bad_shift }
-  @fit_at(query, matching, thresholds, shift else @leading_shift(query, matching, thresholds))
+  if (shift else @leading_shift(query, matching, thresholds)) is some(chosen) {
+    @fit_at(query, matching, thresholds, chosen)
+  } else {
+    @fit_together([], query, thresholds, matching.max_shift.with_value(0.0))
+  }
 }
 
-// If no shift was given or found, there are no candidates.
 fn Library.fit_at(
   self,
   query: PeakList,
   matching: Matching,
   thresholds: Thresholds,
-  chosen: Distance?,
+  shift: Distance,
 ) -> Fit fails CantExplain {
-  proved require if chosen is some(known) { is_within_limit(known, matching.max_shift) }
+  proved require is_within_limit(shift, matching.max_shift)
 
-  shift = chosen else matching.max_shift.with_value(0.0)
-  candidates: List<Component> = if chosen is none {
-    []
-  } else {
-    @candidates(query, matching, thresholds, shift)
-  }
+  @fit_together(@candidates(query, matching, thresholds, shift), query, thresholds, shift)
+}
 
-  var overlay = Overlay.new(query, @layers(candidates), shift)
+fn Library.fit_together(
+  self,
+  candidates: [Candidate],
+  query: PeakList,
+  thresholds: Thresholds,
+  shift: Distance,
+) -> Fit fails CantExplain {
+  proved require are_different_candidates(candidates)
+  proved require every candidate in candidates { candidate.hit.index < @entries.size }
+
+  var layers = List<Layer>()
+  for candidate in candidates { layers.push(@layer_of(candidate)) }
+  var overlay = Overlay.new(query, layers, shift)
   components = survivors(edit overlay, candidates, thresholds)
   for found in components {
     if not fits_in_float(found.amount) { fail :amount_out_of_range(found.index) }
@@ -120,97 +131,29 @@ fn Library.leading_shift(
   none
 }
 
-// They're in the library's order, and have no amount or share yet.
-fn Library.candidates(
-  self,
-  query: PeakList,
-  matching: Matching,
-  thresholds: Thresholds,
-  shift: Distance,
-) -> List<Component> {
-  proved require is_within_limit(shift, matching.max_shift)
-  claim are_different_entries(result)
-  claim every found in result {
-    is_fair_component(found, @entries, query, matching)
-      and is_best_at(shift, found, @entries, query, matching)
-      and meets(found.score, thresholds.min_score)
-      and meets(found.coverage, thresholds.min_coverage)
-  }
-
-  var candidates = List<Component>()
-  for index, entry in @entries {
-    Comparison { score, pairs, .. } = compare_at(query, entry.list, matching, shift)
-    if pairs.is_empty() { continue }
-    coverage = thresholds.admitted_coverage(score, entry.list, pairs) else continue
-    label = entry.label
-    candidates.push(Component {
-      label,
-      index,
-      amount: 0.0,
-      score,
-      coverage,
-      share: 0.0,
-      shift,
-      pairs,
-    })
-  }
-
-  counted = @closest_of_each_kind(candidates, query, shift)
-  candidates.retain(found => counted.has(found.index))
-  candidates
-}
-
-// No measurement tells apart candidates that predict the same, apart from one factor. This returns
-// the index of the closest of each such kind, or in a tie, the first added.
-fn Library.closest_of_each_kind(
-  self,
-  candidates: [Component],
-  query: PeakList,
-  shift: Distance,
-) -> Set<Size> {
-  closest_first = candidates.sorted_by(found => {
-    (TotalGap.of(query, @entries[found.index].list, found.pairs, shift), found.index)
-  })
-
-  Set.of(distinct_layers(query, @layers(closest_first), shift).map(at => closest_first[at].index))
-}
-
-fn Library.layers(self, candidates: [Component]) -> List<Layer> {
-  var layers = List<Layer>()
-  for found in candidates {
-    layers.push(Layer { peaks: @entries[found.index].list.peaks, pairs: found.pairs })
-  }
-
-  layers
-}
-
 // Drops the candidate with the least share and refits, until those above 0 meet the thresholds.
 fn survivors(
   edit overlay: Overlay,
-  candidates: [Component],
+  candidates: [Candidate],
   thresholds: Thresholds,
 ) -> List<Component> {
-  proved require are_different_entries(candidates)
+  proved require are_different_candidates(candidates)
   claim are_different_entries(result) and are_by_share(result)
   claim if thresholds.max_components is some(most) { result.size <= most }
   claim every found in result {
     meets(found.share, thresholds.min_share) and any candidate in candidates {
-      identical(found, Component { ..candidate, amount: found.amount, share: found.share })
+      identical(found, candidate.component(found.amount, found.share))
     }
   }
 
   loop {
     shares = overlay.shares()
     var ranked = List.filled_by(candidates.size, at => at).filter(at => overlay.is_present(at))
-    ranked.sort_by(at => (-shares[at], candidates[at].index))
+    ranked.sort_by(at => (-shares[at], candidates[at].hit.index))
     weakest = ranked.last() else return []
     has_room = ranked.size <= (thresholds.max_components else ranked.size)
     if has_room and ranked.all(at => meets(shares[at], thresholds.min_share)) {
-      return ranked.map(at => Component {
-        ..candidates[at],
-        amount: overlay.amount(at),
-        share: shares[at],
-      })
+      return ranked.map(at => candidates[at].component(overlay.amount(at), shares[at]))
     }
 
     overlay.drop_layer(weakest)

@@ -10,7 +10,7 @@ import ./generators {
   partly_vanishing, whole_strength,
 }
 import ./library { Fit, Library }
-import ./model { is_good, is_same_match, length, moved, plain_total_gap, plain_score, shifted }
+import ./model { is_good, is_same_match, length, moved, plain_score, plain_total_gap, shifted }
 import ./pairing { Pair }
 import ./peak_list { Peak, PeakList }
 

@@ -1,18 +1,20 @@
 // A library of labeled peak lists, and the search that ranks them against a query.
 
-part fit, mixture
+part candidates, fit, mixture
 
 import ./comparison { Comparison, Matching, compare, compare_at }
 import ./component { CantExplain, Component, Thresholds, fits_in_float, meets }
 import ./distance { Distance }
-import ./overlay { Layer, Overlay, distinct_layers }
+import ./layer { Layer }
+import ./overlay { Overlay }
 import ./pairing { Pair }
 import ./peak_list { Peak, PeakList }
 import ./rules {
-  are_by_share, are_different_entries, are_ranked, are_subtracted, is_allowed_shift, is_best_at,
-  is_fair_component, is_fair_hit, is_good_match, is_left_over, is_paired, is_remainder_of,
-  is_within_limit, keeps_unpaired, outranks, total_gap_of,
+  agreement_of, are_by_share, are_different_entries, are_ranked, are_subtracted, is_allowed_shift,
+  is_best_at, is_fair_component, is_fair_hit, is_good_match, is_left_over, is_paired,
+  is_remainder_of, is_unbeaten, is_within_limit, keeps_unpaired, outranks, total_gap_of,
 }
+import ./shape { Shape }
 import ./subtraction { explained_parts, fitted_amount, share_removed, subtract, subtract_together }
 import ./total_gap { TotalGap }
 

@@ -6,18 +6,15 @@
 import graph { UnionFind }
 import ./distance { Distance }
 import ./floats { unbounded_ratio }
+import ./layer { Layer }
 import ./least_squares { Equation, Solver, Term }
-import ./pairing { Pair }
 import ./peak_list { Peak, PeakList, greatest_strength }
 import ./subtraction { is_over_cutoffs }
-
-// An entry's peaks, and their pairs with the query's.
-pub data Layer { peaks: [Peak], pairs: [Pair] }
 
 // Where a strength is predicted: at a peak of the query, or where layers have unpaired peaks.
 data Site { position: F64, measured: F64, parts: List<Part> = [] }
 
-// A layer's peak. Its height is its strength, as a fraction of that layer's strongest.
+// A layer's peak, and its height.
 data Part { layer: Size, height: F64 }
 
 // Where a layer's amount is solved for, and the strength of its strongest peak.
@@ -52,71 +49,17 @@ fn sites_of(query: PeakList, layers: [Layer], shift: Distance) -> List<Site> {
   var sites = query.peaks.map(peak => Site { position: peak.position, measured: peak.strength })
   var unpaired = Map<u64, Site>()
   for index, layer in layers {
-    var partners = List<Size?>.filled(layer.peaks.size, none)
-    for pair in layer.pairs { partners[pair.entry] = pair.query }
-    strongest = greatest_strength(layer.peaks)
-    for at, peak in layer.peaks {
-      part = Part { layer: index, height: peak.strength / strongest }
-      if partners[at] is some(partner) {
-        sites[partner].parts.push(part)
-      } else if peak.strength > 0.0 {
-        position = shift.move(peak.position) + 0.0  // This gives -0 the same bits as 0.
-        unpaired.get_or_insert(position.bits(), Site { position, measured: 0.0 }).parts.push(part)
+    for point in layer.points(shift) {
+      part = Part { layer: index, height: point.height }
+      match point.place {
+        :paired(partner) => sites[partner].parts.push(part)
+        :unpaired(position) =>
+          unpaired.get_or_insert(position.bits(), Site { position, measured: 0.0 }).parts.push(part)
       }
     }
   }
 
   sites + unpaired.values()
-}
-
-// Returns the indexes of the layers to keep. Of those that predict the same, apart from one factor,
-// that's only the first.
-pub fn distinct_layers(query: PeakList, layers: [Layer], shift: Distance) -> List<Size> {
-  shapes = shapes_of(sites_of(query, layers, shift), layers.size)
-  var distinct = List<Size>()
-  for layer, shape in shapes {
-    if not distinct.any(earlier => are_alike(shapes[earlier], shape)) { distinct.push(layer) }
-  }
-
-  distinct
-}
-
-// A layer's shape is its total height at each of its sites, in order, as a fraction of the highest.
-data Point { site: Size, height: F64 }
-
-// A shape leaves out lower heights, since a factor can round most of their digits away, or all.
-const least_height = 1e-280
-
-// Heights that differ by less than this fraction are the same, since most factors round them.
-const height_margin = 1e-13
-
-fn shapes_of(sites: [Site], layer_count: Size) -> List<List<Point>> {
-  var shapes = List.filled(layer_count, List<Point>())
-  for at, site in sites {
-    for part in site.parts {
-      if part.height < least_height { continue }
-      edit shape = shapes[part.layer]
-      if shape.last()?.site != at { shape.push(Point { site: at, height: 0.0 }) }
-      shape[shape.size - 1].height += part.height
-    }
-  }
-
-  for edit shape in shapes {
-    highest = shape.max_by(point => point.height)?.height else panic("a layer has no strength")
-    for edit point in shape { point.height /= highest }
-  }
-
-  shapes
-}
-
-fn are_alike(ours: [Point], theirs: [Point]) -> Bool {
-  if ours.size != theirs.size { return false }
-  for at, point in ours {
-    if point.site != theirs[at].site { return false }
-    if not point.height.is_near(theirs[at].height, point.height * height_margin) { return false }
-  }
-
-  true
 }
 
 // Returns each layer's place in its group, and the number of layers in each group.

@@ -5,7 +5,7 @@ import ./generators { Width, anything }
 import ./library { Library }
 import ./model { standing }
 import ./peak_list { Peak, PeakList }
-import ./samples { Peaks, amounts, bearing, library_of, shares, summary }
+import ./samples { Peaks, amounts, bearing, fit_of, library_of, shares, summary }
 
 const doublet: Peaks = [(10.0, 1.0), (20.0, 2.0)]
 
@@ -97,6 +97,11 @@ test "a candidate's unpaired peaks at one position predict their sum" {
   library = library_of([[(10.15, 1.0), (30.0, 1.0), (30.0, 1.0)], [(10.0, 1.0), (30.0, 2.0)]])
   fit = library.fit(PeakList.of([(10.0, 5.0)]), Matching.new(:absolute(0.2)), anything)
   expect amounts(fit.components, places: 4) == [(1, 1.0)]
+}
+
+test "candidates predict the same on whichever side of an unpaired peak their paired one is" {
+  fit = fit_of([[(9.9, 2.0), (10.0, 1.0)], [(10.0, 1.0), (10.05, 2.0)]], [(10.0, 5.0)])
+  expect amounts(fit.components, places: 4) == [(1, 2.0)]
 }
 
 test "a closer candidate doesn't displace one whose strengths differ by more than rounding" {

@@ -19,17 +19,26 @@
 - Positions may be negative. A peak of strength 0 is accepted, but is never paired or reported as unexplained. An empty list scores 0.
 - Of the pairings that agree equally well, the one that needs the least shift wins, and at one shift, the one with the least total gap. That's judged before the shift is fitted, so an equally strong peak may be closer at the reported shift.
 - The reported shift is the least-squares fit of the pairs, weighted by their agreement, or as near to that as the tolerance and the limit allow. With no pairs it's 0.
+- `top`, each step of `explain`, and a fit's choice of shift all follow a search's order.
 - A gap is in the positions' own units, even if the tolerance is relative.
 
 ### Mixtures
 - In `explain`, a component's amount is the median of its pairs' ratios, weighted by the square roots of the entry's strengths. In a tie, it's the lower ratio.
 - In `explain`, a peak that one component has used up counts as missing for the later ones. Peaks at one position keep their order as they're subtracted from.
 - An amount doesn't fit in a float if it's infinite, or so small (under about 2e-308) that it loses digits. That's a failure only for an entry that would have been a component.
-- Two of a fit's candidates predict at the same peaks if they pair the same peaks of the query, and their unpaired peaks are at exactly the same shifted positions. Labels don't matter. So two that differ only in where their unpaired peaks are both count.
-- In a fit, an unpaired peak is measured as 0 even where the query has a peak at exactly its position. That position can then be in both lists, or twice in `missing`, with the query's peak first.
-- A fit's shift is reported even if the hit that gave it isn't a component. Unless I gave it, a shift of 0 is of the same kind as `max_shift`.
+
+### Fits
+- A bad threshold is reported before a bad shift.
+- A shift that I give isn't refined, and a wider `max_shift` changes neither that fit's answer nor its time. If I give none and no hit is good enough, the shift is 0, of the same kind as `max_shift`, and there are no components. A hit's shift is reported even if that hit isn't a component.
+- A candidate has at least one pair, and several may pair the same peak.
+- Of the candidates that predict the same strengths at the same peaks, apart from one factor, only the closest counts, or in a tie, the first added. "The same peaks" means the same partners in the query, and unpaired peaks at exactly the same shifted positions. So two that differ only in where their unpaired peaks are both count. Labels don't matter.
+- Amounts are 0 or more, and only those above 0 are components. Of equal shares, the last added is dropped first. Where more is predicted than measured, the shares divide the measured strength in proportion.
+- A candidate's unpaired peak is measured as 0, even where the query has a peak at exactly its position. Unpaired peaks at exactly the same position add up.
+- `missing` is in order of position, which is the query peak's, or an unpaired peak's shifted one. A position can be in both `unexplained` and `missing`, or twice in `missing`, with the query's peak first. A missing strength or position that doesn't fit in a float is infinite, and the call doesn't fail.
+- The misfit is the square root of: the sum of squared differences, over the sum of the query's squared strengths. Unknown peaks count in it.
 
 ### Rounding
+- A score is good to about eight places for lists of 100 peaks, and seven for 10,000.
 - A tolerance includes its edges, and gaps and shifts are worked out in floats, as `shift.move` does. So with a tolerance of 0, no relative shift takes 100 to exactly 110.
 - Agreements, scores, shifts and total gaps are compared after rounding, with no margin. So rounding can break an exact tie, or settle a near one either way.
 - A value within a millionth part of its threshold meets it.

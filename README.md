@@ -1,8 +1,10 @@
 # peaksearch
 
-A Stet package that searches libraries of peak lists, such as vibration signatures and optical spectra. It pairs peaks within a tolerance, finds a common shift, ranks the entries, and can explain a query as a mixture of them.
+This Stet package tells you what's in a measurement, such as a vibration signature or an optical spectrum. The measurement is a list of peaks, each with a position and a strength. You give it a library of known lists, called *entries*, and your measurement, called the *query*. It ranks the entries that match, or finds the mixture of them that makes up the query. Positions may wobble a little, and may all be shifted together.
 
-Add it to your program with `stet add PATH/TO/THIS/FOLDER lab/peaksearch`.
+## A first search
+
+In your project, run `stet add PATH/TO/THIS/FOLDER lab/peaksearch`. Then save this as src/main.stet, and run it with `stet run src/main.stet`.
 
 ```stet
 import lab/peaksearch { Library, Matching, PeakList }
@@ -37,33 +39,58 @@ sodium: 0.25, shift 1.0
 unexplained: 520
 ```
 
-demo/main.stet diagnoses a pump, with a relative tolerance and shift. Build it with `stet build demo/main.stet -o tmp/demo`.
+The first two lines are the best matches, and the rest are the mixture. For another example, demo/main.stet diagnoses a pump.
 
-## Calls
+## How peaks are matched
 
-| Call | What it does |
-|-|-|
-| `PeakList.of(tuples)`, `PeakList.new(peaks)` | Sorts the peaks by position, into `.peaks`. Fails with `BadPeak` for a negative strength, or a number that isn't finite. |
-| `Matching.new(tolerance, max_shift)` | Each is `:absolute(distance)` or `:relative(fraction)`, and by default there's no shift. Fails with `BadMatching` if one is negative or isn't finite, or a relative `max_shift` is 1 or more. |
-| `compare(query, entry, matching)` | Returns a `score`, a `shift` and `pairs`. A pair's `query` and `entry` are indexes into the two lists' `.peaks`. |
-| `Library.new()`, `library.add(label, list)` | Builds a library, whose `.entries` you can read. Labels may repeat. |
-| `library.search(query, matching, top)` | Returns a hit for each entry that has a pair, best first, or just the `top` few. A hit has a `label`, an `index`, and what `compare` returns. |
-| `library.explain(query, matching, thresholds)` | Returns `components` and the `unexplained` peaks. Fails with `CantExplain` if a threshold isn't from 0 to 1, or an amount doesn't fit in a float. |
-| `library.fit(query, matching, thresholds, shift)` | Fits all the amounts together, at your `shift` if you give one. Returns one `shift`, the `components`, the `unexplained` and `missing` peaks, and a `misfit`. It has the same defaults and failures as `explain`. It also fails with `CantExplain.bad_shift` if your shift isn't finite, is beyond `max_shift`, or is of the other kind and isn't 0. A bad threshold is reported first. |
+**The tolerance** is how far apart two peaks may be and still pair. An `:absolute` one is in the positions' own units. A `:relative` one is a fraction of the query peak's position, so 5 ppm is `:relative(5e-6)`. Each peak is paired at most once, and pairs never cross.
 
-**The score** is the cosine of the two lists, from 0 to 1. It's good to about eight places for lists of 100 peaks, and seven for 10,000. Unpaired peaks on either side lower it, and strong peaks count most. To give weak peaks more say in a search, pass the square roots of the strengths.
+**The shift** moves all of an entry's positions toward the query's, as `shift.move(position)` does. An absolute shift is added to them, and a relative one multiplies them by 1 plus its value. The package finds the shift that scores best, up to your `max_shift`. By default there's none.
 
-**Of hits with equal scores,** the one whose shift is nearer 0 ranks first. Next comes the closer one, which has the smaller total distance between paired peaks, after its shift. Last comes the library's order. Rounding may settle a near tie. `top`, each step of `explain`, and a fit's choice of shift all follow this order.
+**The score** is the cosine of the two lists' strengths, from 0 to 1. Unpaired peaks on either side lower it, and strong peaks count most. How close a pair is only breaks ties. To give weak peaks more say in a search, pass the square roots of the strengths.
 
-**A relative tolerance** is a fraction of the query peak's position, so 5 ppm is `:relative(5e-6)`.
+**If scores are equal,** the hit whose shift is nearer 0 ranks first. Next comes the closer one, which has the smaller *total gap* between its paired peaks, after its shift. The library's order comes last.
 
-**A pair that's exactly at the edge of the tolerance** is decided by rounding. That's common where positions are rounded to a decimal place: as floats, 589.2 and 589.0 are a little more than 0.2 apart. So make the tolerance half a step wider, such as 0.25 for positions in steps of 0.1.
+## Finding a mixture
 
-**Peaks at one position** stay separate, weakest first, and pairs can't cross that order. This can cost score: (10, 1) and (10, 2) score 0.8, and not 1, against (10, 2) and (10.1, 1). If you want such peaks as one, add them up first.
+There are two ways to find a mixture's *components*, each of which is an entry times an `amount`.
 
-**The shift** takes the entry's positions to the query's, as `shift.move(position)` does. An absolute one is added, and a relative one multiplies them by 1 plus its value. It's chosen for the best score, so a tolerance much wider than your peaks' wobble makes it less precise. A wide `max_shift` also lets more wrong entries match by chance.
+**`explain`** subtracts the best good match, and searches what's left, until there isn't one. It uses each entry at most once. Choose it when components may each have their own shift, or when something that isn't in the library overlaps a component's peak.
 
-**A mixture** is found, in `explain`, by subtracting the best good match, and searching what's left, until there isn't one. Each entry is used at most once, and no choice is revised, so entries that share most of their peaks may be mistaken for each other. A component has a hit's fields, its `coverage` and `share`, and the `amount` that the entry's strengths were multiplied by. To change what counts as good, pass for example `Thresholds { min_share: 0.001 }`.
+**`fit`** finds all the amounts together, at one shift, so that they predict the query with the least squared error. Choose it when entries share peaks, as faults share harmonics, and your instrument has one shift. It uses the shift that you give, or else that of the first hit that meets `min_score` and `min_coverage`. The entries that meet those two at that shift are its *candidates*. It drops the one with the least share and refits, until the rest meet `min_share` and `max_components`.
+
+```stet
+import lab/peaksearch { Library, Matching, PeakList }
+
+fn main() {
+  var faults = Library.new()
+  faults.add("unbalance", PeakList.of([(25.0, 1.0)]))
+  faults.add("misalignment", PeakList.of([(25.0, 0.6), (50.0, 1.0), (75.0, 0.4)]))
+  matching = Matching.new(:relative(0.003), max_shift: :relative(0.05))
+
+  // Both faults add to the peak at 25.
+  both = PeakList.of([(25.0, 5.6), (50.0, 1.0), (75.0, 0.4)])
+  for found in faults.fit(both, matching).components {
+    Console.print("{found.amount.to_fixed(2)} x {found.label}")
+  }
+
+  // A tachometer says that this machine runs 2% fast. Without that shift, a neighboring machine's
+  // line at 24.25 would be taken for unbalance.
+  fast = PeakList.of([(24.25, 5.0), (25.5, 1.2), (51.0, 2.0), (76.5, 0.8)])
+  for found in faults.fit(fast, matching, shift: :relative(0.02)).components {
+    Console.print("2% fast: {found.amount.to_fixed(2)} x {found.label}")
+  }
+}
+```
+```text
+5.00 x unbalance
+1.00 x misalignment
+2% fast: 2.00 x misalignment
+```
+
+A shift that you give has to be within `max_shift`, and of the same kind, unless it's 0. A shift of 0 says that you know there's none, which is different from leaving it out.
+
+Both calls take thresholds that say what a good match is. To change one, pass for example `Thresholds { min_share: 0.001 }`.
 
 | Threshold | Default | What it limits |
 |-|-|-|
@@ -72,87 +99,52 @@ demo/main.stet diagnoses a pump, with a relative tolerance and shift. Build it w
 | `min_share` | 0.01 | The fraction of the query's total strength that's explained |
 | `max_components` | none | The number of components |
 
-With these defaults, a peak that no entry can pair, such as mains hum or a solvent line, changes neither the components nor their amounts, up to rounding, so long as each still has its `min_share`. It does lower their scores, so it can hide them if you raise `min_score`. The defaults have limits:
-- An unknown peak still counts in the total that `min_share` is a fraction of, so a huge one calls for a lower `min_share`.
-- Chance matches call for a higher `min_coverage`. They're likelier the more crowded the query is.
-- Components whose weak peaks weren't detected call for a lower `min_coverage`.
-- A strong stray line that an entry can reach within `max_shift` [can hide that entry](#when-a-stronger-line-hides-a-component).
+## Calls
 
-## `fit` or `explain`?
-
-Choose `fit` when entries share peaks, as faults share harmonics and related compounds share fragments, and your instrument has one shift. `explain` gives a shared peak to whichever entry comes first, so it can miss a component or get its amount wrong. Choose `explain` when components may each have their own shift, or when something that isn't in the library overlaps a component's peak, since a median resists that and a fit doesn't. It's also much faster where thousands of entries meet the thresholds.
-
-```stet
-var faults = Library.new()
-faults.add("unbalance", PeakList.of([(25.0, 1.0)]))
-faults.add("misalignment", PeakList.of([(25.0, 0.6), (50.0, 1.0), (75.0, 0.4)]))
-
-query = PeakList.of([(25.0, 5.6), (50.0, 1.0), (75.0, 0.4)])
-fit = faults.fit(query, Matching.new(:absolute(0.2)))
-for found in fit.components { Console.print("{found.amount.to_fixed(2)} x {found.label}") }
-```
-```text
-5.00 x unbalance
-1.00 x misalignment
-```
-
-A fit has four steps:
-1. **The shift** is the one that you give, or else that of a search's first hit that meets `min_score` and `min_coverage`. If there's none, it's 0, and there are no components.
-2. **The candidates** are the entries that have a pair, and meet those two thresholds, at exactly that shift. Several may pair the same peak. Of those that predict the same strengths at the same peaks, paired or not, apart from one factor, only the closest at that shift counts. If they're equally close, it's the first added.
-3. **The amounts,** each 0 or more, have the least sum of squared differences between predicted and measured strengths. A candidate's unpaired peak is measured as 0, and those at exactly the same position add up.
-4. **The least share is dropped,** and the rest are refitted, until those above 0 meet `min_share` and `max_components`. In a tie, the last added goes. Where more is predicted than measured, the shares divide the measured strength in proportion.
-
-| Field | What it holds |
+| Call | What it does |
 |-|-|
-| `components` | The same fields as from `explain`. The greatest share is first, and ties are in the library's order. |
-| `unexplained` | Each query peak that's stronger than predicted, with the difference. |
-| `missing` | Where more was predicted than measured, with the difference, in order of position. That's the query peak's position, or an unpaired peak's shifted one. |
-| `misfit` | The square root of: the sum of squared differences, over the sum of the query's squared strengths. It's from 0 to 1, and unknown peaks count in it. |
+| `PeakList.of(tuples)`, `PeakList.new(peaks)` | Sorts the peaks by position, into `.peaks`. It fails with `BadPeak` for a negative strength, or a number that isn't finite. |
+| `Matching.new(tolerance, max_shift)` | Sets the rules for pairing. It fails with `BadMatching` if either is negative or isn't finite, or a relative `max_shift` is 1 or more. |
+| `compare(query, entry, matching)` | Returns a `score`, a `shift` and `pairs`. A pair's `query` and `entry` are indexes into the two lists' `.peaks`. |
+| `Library.new()`, `library.add(label, list)` | Builds a library, whose `.entries` you can read. Labels may repeat. |
+| `library.search(query, matching, top)` | Returns a hit for each entry that has a pair, best first, or just the `top` few. A hit has a `label`, an `index`, and what `compare` returns. |
+| `library.explain(query, matching, thresholds)` | Returns the `components`, and the `unexplained` peaks with the strength that's left. A component has a hit's fields, and an `amount`, a `coverage` and a `share`. It fails with `CantExplain` if a minimum isn't from 0 to 1, or an amount doesn't fit in a float. |
+| `library.fit(query, matching, thresholds, shift)` | Works like `explain`, with the greatest share first. It also returns the `shift`, the `missing` strength that was predicted but not measured, and a `misfit` from 0, for an exact fit, to 1. It also fails with `CantExplain.bad_shift`, for a shift that isn't finite or that `max_shift` doesn't allow. |
 
-Both lists leave out a paired peak's difference if it's at most a billionth of that peak, or 1e-13 of the query's strongest. A `missing` strength or position that doesn't fit in a float is infinite, and the call doesn't fail.
+NOTES.md has the finer rules, such as those for ties and rounding.
 
-What's said above of thresholds and unknown peaks holds for a fit too. It has limits of its own:
-- Noise lets in small false components, which calls for a higher `min_share`.
-- A wrong first hit gives a wrong shift, at which the true components may not pair at all. A high `misfit` is a sign of that. [Give the shift](#giving-a-shift) if you know it, or else keep `max_shift` as narrow as you can.
-- A component whose line is within tolerance of a stronger one [can be lost](#when-a-stronger-line-hides-a-component).
-- If one mixture of entries predicts just what another does, no measurement can tell them apart. You get one of them, the same on every run.
+## Limits
 
-## Giving a shift
+None of these makes a call fail, so look at `unexplained`, `missing` and `misfit`. The examples have a tolerance of 0.2.
 
-If you know your shift, from a tachometer or a calibration line, pass it to `fit`. It takes the entries' positions to the query's, and may be negative. With the `faults` above:
+### Pairing
+- **Rounding decides a pair at the very edge of the tolerance.** As floats, 589.2 and 589.0 are a little more than 0.2 apart. If your positions are in steps of 0.1, make the tolerance half a step wider, such as 0.25.
+- **Peaks at one position stay separate,** weakest first, and pairs can't cross that order, which can cost score. If you want such peaks as one, add them up first.
+- **Wide settings cost precision.** A wide tolerance makes the shift less exact, and a wide `max_shift` lets wrong entries match by chance. Keep both as narrow as you can.
 
-```stet
-// The line at 24.25 is a neighboring machine's. With no shift given, it's taken for unbalance.
-beside = PeakList.of([(24.25, 5.0), (25.5, 1.2), (51.0, 2.0), (76.5, 0.8)])
-matching = Matching.new(:relative(0.003), max_shift: :relative(0.05))
-known = faults.fit(beside, matching, shift: :relative(0.02))
-for found in known.components { Console.print("{found.amount.to_fixed(2)} x {found.label}") }
-```
-```text
-2.00 x misalignment
-```
+### Both kinds of mixture
+- **An entry's doublet may not be found in a query that merges it.** Only one of (589, 1) and (589.1, 1) can pair with (589.05, 2), so its coverage is too low. Merge the entry's peaks as your instrument would.
+- **An entry's peaks outside the range that you measured count as missing.** That lowers its coverage, and in a fit, its amount too. Leave those peaks out of the entry.
+- **Weak peaks that weren't detected also lower coverage,** which calls for a lower `min_coverage`. Chance matches in a crowded query call for a higher one.
+- **A huge unknown peak, such as mains hum, can hide components,** since it lowers every share and score. Lower `min_share`, and leave `min_score` at 0.
+- **A strong stray line within `max_shift` can hide a complete match.** The entry (10, 1), (20, 1) agrees better with a stray (11, 2.1) than with its own two peaks, and then only half of it is paired. Its hit has few pairs, at a shift that you didn't expect. Narrow `max_shift` until it and the tolerance can't reach the stray line, or give `fit` the shift.
 
-The fit doesn't search for a shift or refine yours, and reports yours even if there are no components. A shift of 0 says that you know there's none, which is different from leaving it out.
+### `explain`
+- **A shared peak goes to whichever entry comes first,** and no choice is revised. So entries that share peaks may be missed, be mistaken for each other, or get wrong amounts. Use `fit` for those.
 
-**Set a `max_shift` that covers your shift,** and is of the same kind, absolute or relative. Otherwise the call fails with `bad_shift`. Only a shift of 0, of either kind, needs no `max_shift`. A wider one changes neither the answer nor the time of a fit at a given shift.
+### `fit`
+- **A wrong first hit gives a wrong shift,** at which the true components may not pair at all. Give the shift if you know it, or else narrow `max_shift`.
+- **A right first hit's wobble can lose another component.** If its only line is 0.15 high, that becomes the shift, and lines that are 0.1 low no longer pair. Give the shift, even if it's 0, or use `explain`.
+- **A component can be lost if its line is within tolerance of a stronger one,** since it pairs with the stronger. Its own line is then `unexplained`. Narrow the tolerance to less than the gap between the lines, or use `explain`. Giving the shift doesn't help.
+- **Under `max_components`, dropping needn't end at the best set of that size.** Two measurements of one thing can use it up, and push out a real component. Keep one entry for each thing, leave `max_components` out, or use `explain`.
+- **Faint noise counts in full toward coverage.** So noise at an entry's other positions can make an unknown line a large component, with much of it `missing`. A higher `min_coverage` doesn't help. Remove the noise from the query first, or use `explain`.
+- **Noise also lets in small false components,** which calls for a higher `min_share`.
+- **Two mixtures may predict exactly the same.** No measurement can tell them apart, so you get one of them, the same on every run.
 
-## When a stronger line hides a component
+### Speed
+A search of 10,000 entries of 40 peaks took about 15 ms, or 100 ms with a `max_shift` of 25 tolerances. With that `max_shift`, a query of 1,100 peaks took 1.5 s, and one of 3,100 took 13 s. `explain` takes one search for each component, and one more, or three times that on a very crowded query.
 
-The peaks alone can't say which of two lines is an entry's, so the entry takes the one that agrees best, which is usually the stronger. That can lose a component in two ways, and neither makes the call fail. Both examples have a tolerance of 0.2.
-
-**`fit` can lose a component whose line is within tolerance of a stronger one.** Each candidate is paired with the whole query, so it takes the stronger line, which another entry already explains. Say that A is (10, 1), (20, 1), and B is (10.15, 1). The query (10, 10), (10.15, 3), (20, 10) is exactly 10 x A and 3 x B, but its fit has only A.
-- **How it shows:** an `unexplained` peak, here (10.15, 3), is right beside a stronger peak that a component pairs.
-- **What to do:** narrow the tolerance to less than the gap between the lines, if your peaks' wobble allows. Here 0.1 finds both. Or use `explain`, which subtracts A before it pairs B. Giving the shift doesn't help.
-
-**A strong stray line within `max_shift` can hide a complete match,** from both `explain` and `fit`. A search gives each entry the one shift that agrees best, and only then is `min_coverage` applied. Say that C is (10, 1), (20, 1), the query is (10, 1), (11, 2.1), (20, 1), and `max_shift` is 2. C agrees better with the one line at 11 than with its own two. At that shift only half of it is paired, so there are no components.
-- **How it shows:** the entry's peaks are `unexplained`, along with a stronger one nearby, and a fit's `misfit` is high. In a `search`, the entry's hit has few pairs, at a shift that you didn't expect. Here it has one pair, at a shift of 1.
-- **What to do:** narrow `max_shift` until it and the tolerance together can't reach the stray line. Here 0.5 finds C. Or [give `fit` the shift](#giving-a-shift), here 0.
-
-## Speed
-
-A search of 10,000 entries of 40 peaks took about 15 ms, or 100 ms with a `max_shift` of 25 tolerances. `explain` takes one search for each component, and one more. It took three times that on a query so crowded that nearly every entry met `min_coverage`. A long query is slower, even against short entries: with that `max_shift`, one of 1,100 peaks took 1.5 s, and one of 3,100 took 13 s.
-
-A comparison's time and memory grow with the number of pairs that are within `max_shift` and the tolerance of each other, so long, crowded lists are slow. Each such pair takes about 130 bytes. These lists were unrelated, and a peak had about one partner at any shift:
+Long, crowded lists are slow to compare, so drop their noise or narrow `max_shift`. Time and memory grow with the number of pairs that any allowed shift could make, at about 130 bytes each. These lists were unrelated:
 
 | Peaks in each | `max_shift` | Pairs | Time |
 |-|-|-|-|
@@ -162,40 +154,33 @@ A comparison's time and memory grow with the number of pairs that are within `ma
 | 20,000 | 100 tolerances | 2 million | 4 s |
 | 100,000 | 10 tolerances | 1 million | 15 s |
 
-Two lists of 8,000 peaks, with four partners each and a `max_shift` of 2.5 tolerances, took under 1 s, whether or not they matched.
-
-A fit against 10,000 entries of 40 peaks, 200 of them candidates, took up to 0.5 s. Where candidates share peaks, its time can grow with the cube of their number, and its memory with the square: 1,000 took up to 4 s, and 2,000 up to 40 s. A crowded query or a low `min_coverage` can make most of a library candidates, so raise `min_coverage` or `min_score` if a fit is slow.
+Where a fit's candidates share peaks, its time can grow with the cube of their number, and its memory with the square. It took up to 0.5 s for 200, 4 s for 1,000, and 40 s for 2,000. If a fit is slow, raise `min_coverage` or `min_score`, or use `explain`.
 
 ## What's proved
 
-These hold for every call that returns, in floating-point arithmetic. src/rules.stet has their exact terms.
-- **Pairs.** In a comparison, a hit or a mixture's component, no peak is paired twice, none of strength 0 is paired, and the pairs follow the order of both lists. Each pair is within tolerance at the reported shift, and that shift is within `max_shift`.
-- **The best pairing.** With no `max_shift`, no other pairing agrees better than a comparison's or a hit's. With one, theirs is at least as good as any pairing with no shift, but that no other shift does better is only tested. Agreement here is the sum of the products of the paired peaks' weights, which are their strengths scaled to whole numbers. That scaling is only tested.
-- **Scores.** A score is from 0 to 1, and is 0 exactly when there are no pairs. A comparison's is worked out from the agreement of just the pairs that it reports. That it's the cosine is only tested.
-- **Searches.** A hit holds what `compare` returns for its entry. Hits are in order of score, then size of shift, then distance, and only then in the library's order. No entry comes twice. An entry that has pairs is left out only when there are `top` hits that rank above it. The order of two distances that are both too great for a float is only tested.
-- **Components.** Each is a different entry, with a finite amount above 0. The score, coverage and share that it reports meet the thresholds, to within a millionth part, and there are no more than `max_components`.
-- **Subtraction.** It never leaves a negative strength. The unexplained peaks are the query's own, with none added, moved, reordered or strengthened, and none of strength 0. A peak that no component pairs keeps all its strength. A paired peak loses at least what any one component predicts for it, or else all that it had.
-- **Fits.** What's said above of pairs, components and subtraction holds for `fit` as for `explain`. Every component has the one reported shift, its pairs are within tolerance there, and no other pairing there agrees better. Components are in order of their reported shares, and ties are in the library's order. Each missing strength is above 0.
-- **A given shift.** The fit and every component report exactly the shift that you give. If a fit has components, asking again with the shift that it reported succeeds, with exactly the same answer. With valid thresholds, `fit` fails with `bad_shift` for exactly the shifts that the table of calls says, and `explain` never does.
-- **Input.** `PeakList.new`, `PeakList.of` and `Matching.new` refuse exactly the numbers that the table of calls says, and `explain` and `fit` fail with `bad_threshold` exactly when a minimum isn't from 0 to 1. A new list keeps all its peaks, and `add` puts its entry after the library's others. Every list is in order of position, and every relative `max_shift` is under 1.
-
-**A mixture isn't proved to be the right one,** from either `explain` or `fit`. It's only tested that:
-- the right components are found, or any at all, and that their numbers, `missing` and `misfit` are right
-- a paired peak loses no more than it should, and a shared one loses the sum of its components' parts
-- a call fails with `amount_out_of_range` only when an amount doesn't fit in a float
+The compiler proves these for every call that returns, in floating-point arithmetic. src/rules.stet has their exact terms.
+- **Pairs.** No peak is paired twice in one match, none of strength 0 is paired, and pairs never cross. Each pair is within tolerance at the reported shift, and that shift is within `max_shift`.
+- **The best pairing.** No pairing without a shift agrees better than a comparison's or a hit's. In a fit, no pairing at its shift agrees better than a component's. Agreement is the sum of the products of the paired peaks' *weights*, which are their strengths scaled to whole numbers.
+- **Scores.** A score is from 0 to 1, and is 0 exactly when there are no pairs. A comparison's score comes from just the pairs that it reports.
+- **Searches.** A hit holds what `compare` returns for its entry, and no entry comes twice. Hits are in the order given above, unless two total gaps both overflow a float. An entry that has pairs is left out only when `top` hits rank above it.
+- **Components.** Each is a different entry, with a finite amount above 0. The score, coverage and share that it reports meet the thresholds, to within a millionth part. There are no more than `max_components`.
+- **Subtraction.** The unexplained peaks are the query's own, each with a strength above 0. None is added, moved, reordered or strengthened. A peak that no component pairs keeps all its strength. A paired peak loses at least what any one component predicts for it, or else all that it had.
+- **Fits.** Every component has the fit's one shift, which is exactly yours if you give one. Components are in order of their reported shares, with ties in the library's order. Each missing strength is above 0. If a fit has components, asking again with its shift gives exactly the same answer.
+- **Input.** Bad peaks, tolerances, shifts and thresholds are refused exactly as described above. A new list keeps all its peaks, in order of position, and `add` puts its entry last.
 
 ## What's only tested
 
-- That the weights are in proportion to the strengths, and that the score is their cosine. Scores are compared with a model that tries every pairing of up to 6 peaks.
-- That the shift is the best one, the least among equals, and the best fit of its pairs. Lists of up to 20 peaks are compared with a model that works out its own shifts to try. For up to 60 peaks, ruling out whole groups of shifts is compared with trying each. Positions in whole steps, of 5e-324 up to 8e306, test the shifts that hold only at the very edge of the tolerance.
-- That a close match isn't paired again at every shift that ties with it, and that unrelated lists are paired at few of their shifts.
-- That the closest pairs win a tie between pairings.
-- That a fit counts only the closest of the candidates that predict the same. In drawn libraries of neighbors, neither `search`, `explain` nor `fit` takes a copy of one for another.
-- That `explain` takes the best good match at each step, stops only when there's none or it has `max_components`, and works out the right scores, amounts, coverages, shares and remainders. A model follows each step, with drawn thresholds. Drawn units test that it fails just when a component's amount doesn't fit.
-- That with the default thresholds, an unknown peak changes no component or amount. Drawn mixtures get one that's up to as strong as leaves each component its `min_share`. NOTES.md says what rounding can still change.
-- That scaling a query leaves its scores unchanged, in `compare`, `search` and `explain`. Whole strengths are scaled by 1e-300 to 1e300. Faint peaks and near ties, down to one part in 1e15, are scaled by 1e-250 to 1e250. NOTES.md says what rounding can still change in a mixture.
-- That no other amounts of a fit's components give a smaller misfit. The squared differences are checked to have no slope there, also among near ties, and where entries have peaks as faint as 5e-324. Computed bands get the same amounts with their tails as without. The solver is tested on entries that differ by as little as one part in 1e16.
-- That a fit finds the right shift, has the right candidates there or at a given shift, drops the right ones, and works out the right scores, coverages, shares, lists and misfit. A model tries every subset of up to 6 candidates. Drawn mixtures of related spectra are recovered, with no component that's only rounding error.
-- That scaling a query, or adding an unknown peak, changes none of a fit's components, and that its amounts scale or stay the same. In those tests, each peak has one partner, so that no pairings tie.
+**A mixture isn't proved to be the right one, or to have any components at all.** That and the rest of this list are only tested, mostly on generated inputs, against slow models or known answers.
+- Weights are in proportion to strengths, and the score is their cosine.
+- The shift is the best one, the least among equals, and the best fit of its pairs. The closest pairs win a tie between pairings, and the closer hit wins even where total gaps overflow.
+- `explain` takes the best good match at each step, and stops only when there's none or it has `max_components`.
+- A fit has the right shift and candidates, counts only the closest of those that predict the same, and drops the right ones. No other amounts of its components give a smaller misfit, however faint some peaks are.
+- A mixture's amounts, scores, coverages, shares, `missing` and `misfit` are right. A paired peak loses no more than it should, and a shared one loses the sum of its components' parts.
+- A call fails with `amount_out_of_range` only when a component's amount doesn't fit in a float.
+- Scaling a query leaves its scores unchanged, and scales its amounts, up to rounding.
+- With the default thresholds, a peak that no entry can pair changes no component or amount, up to rounding, so long as each still has its `min_share`. For a fit, this and scaling are mostly tested where no pairings tie.
+- A comparison pairs its lists at few of the possible shifts, which keeps it fast.
 
-Indexes and integer overflow are checked at run time, wherever the compiler hasn't ruled them out. So is each weight's range.
+Indexes, integer overflow and each weight's range are checked at run time, wherever the compiler hasn't ruled out a fault.
+
+To run all the checks, use `stet prove --thorough`, and then `stet test --thorough --scripts`.

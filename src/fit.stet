@@ -76,6 +76,7 @@ pub fn Library.fit(
   if (shift else @leading_shift(query, matching, thresholds)) is some(chosen) {
     @fit_at(query, matching, thresholds, chosen)
   } else {
+    // No hit is good enough to give a shift, so there are no candidates.
     @fit_together([], query, thresholds, matching.max_shift.with_value(0.0))
   }
 }
@@ -92,6 +93,7 @@ fn Library.fit_at(
   @fit_together(@candidates(query, matching, thresholds, shift), query, thresholds, shift)
 }
 
+// Solves for the candidates' amounts, and reports what they leave of the query.
 fn Library.fit_together(
   self,
   candidates: [Candidate],
@@ -115,6 +117,7 @@ fn Library.fit_together(
   Fit { shift, components, unexplained, missing: overlay.missing(), misfit: overlay.misfit() }
 }
 
+// The shift of a search's first hit that meets `min_score` and `min_coverage`.
 fn Library.leading_shift(
   self,
   query: PeakList,
